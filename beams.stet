@@ -1,0 +1,68 @@
+// The beams that the base station and the headset can form, and how strong a signal is.
+
+// Each end divides the full circle around it into this many directions, of 11.25 degrees each.
+pub const direction_count = 32
+
+// Directions count counterclockwise from the one that begins straight ahead of the antenna.
+pub type Direction = u8 where it < direction_count
+
+// A signal's strength in whole decibels above the noise.
+pub type Strength = i8
+
+// A beam of each width splits into two beams of the next.
+pub table Width | directions: u8 {
+  wide          | 8
+  medium        | 4
+  fine          | 2
+  narrow        | 1
+}
+
+// A beam at each end. Each covers `width.directions` directions, beginning with the one given.
+pub data Pair { base: Direction, headset: Direction, width: Width = :narrow }
+
+// A narrow pair that works, and how strong it was when it was last measured.
+pub data Path { pair: Pair, strength: Strength }
+
+// A move by one direction, at one end.
+pub table Nudge | base: Int | headset: Int {
+  headset_left  | 0         | 1
+  headset_right | 0         | -1
+  base_left     | 1         | 0
+  base_right    | -1        | 0
+}
+
+// There are four wide beams at each end.
+pub const wide_pair_count = 16
+
+pub fn wide_pair(index: Int) -> Pair {
+  require 0 <= index < wide_pair_count
+
+  Pair { base: u8(index / 4 * 8), headset: u8(index % 4 * 8), width: :wide }
+}
+
+// Returns one of the four pairs of the next width that together cover this one.
+pub fn Pair.quarter(self, index: Int) -> Pair {
+  require @width != :narrow, 0 <= index < 4
+
+  width: Width = match @width {
+    :wide => :medium
+    :medium => :fine
+    :fine | :narrow => :narrow
+  }
+
+  Pair {
+    base: turned(@base, index / 2 * width.directions),
+    headset: turned(@headset, index % 2 * width.directions),
+    width,
+  }
+}
+
+pub fn Pair.nudged(self, nudge: Nudge) -> Pair {
+  Pair { ..self, base: turned(@base, nudge.base), headset: turned(@headset, nudge.headset) }
+}
+
+fn turned(direction: Direction, steps: Int) -> Direction {
+  require -direction_count <= steps <= direction_count
+
+  u8((Int(direction) + steps + direction_count) % direction_count)
+}

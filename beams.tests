@@ -1,0 +1,27 @@
+test "splitting the wide pairs reaches every narrow pair exactly once" {
+  var pending = List.filled_by(wide_pair_count, index => wide_pair(index)), reached = Set<Pair>()
+  while pending.pop() is some(pair) {
+    if pair.width == :narrow {
+      expect not reached.has(pair)
+      reached.add(pair)
+    } else {
+      for index in 0..4 { pending.push(pair.quarter(index)) }
+    }
+  }
+
+  expect reached.size == 32 * 32
+}
+
+test "a quarter lies inside its pair" {
+  pair = Pair { base: 8, headset: 24, width: :wide }
+  expect pair.quarter(0) == Pair { base: 8, headset: 24, width: :medium }
+  expect pair.quarter(3) == Pair { base: 12, headset: 28, width: :medium }
+}
+
+test "a nudge wraps around the circle" {
+  pair = Pair { base: 0, headset: 31 }
+  expect pair.nudged(:headset_left) == Pair { base: 0, headset: 0 }
+  expect pair.nudged(:headset_right) == Pair { base: 0, headset: 30 }
+  expect pair.nudged(:base_left) == Pair { base: 1, headset: 31 }
+  expect pair.nudged(:base_right) == Pair { base: 31, headset: 31 }
+}
