@@ -20,7 +20,7 @@ pub table Width | directions: u8 {
 // A beam at each end. Each covers `width.directions` directions, beginning with the one given.
 pub data Pair { base: Direction, headset: Direction, width: Width = :narrow }
 
-// A narrow pair that works, and how strong it was when it was last measured.
+// A pair that was heard, and how strong it was when it was last measured.
 pub data Path { pair: Pair, strength: Strength }
 
 // A move by one direction, at one end.

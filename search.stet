@@ -1,0 +1,77 @@
+// A search from wide beams to narrow ones, taken one probe at a time.
+//
+// It sweeps the 16 wide pairs. Then it narrows down each one that was heard, strongest first, by
+// probing its four quarters and keeping the best. So the first narrow pair takes 16 + 3 * 4 probes,
+// where trying them all would take 1,024. When no wide pair is left, it begins again.
+
+import ./beams { Pair, Path, Strength, wide_pair, wide_pair_count }
+
+type WideIndex = u8 where it < wide_pair_count
+type QuarterIndex = u8 where it < 4
+
+data Narrowing { parent: Pair, next: QuarterIndex = 0, best: Path? = none }
+  where parent.width != :narrow
+
+type Stage = sweeping(WideIndex) | narrowing(Narrowing)
+
+pub type Search {
+  stage: Stage,
+  leads: [Strength?; wide_pair_count],  // The wide pairs that were heard and not yet narrowed down.
+}
+
+pub fn Search.new() -> Search {
+  Search { stage: :sweeping(0), leads: [none; wide_pair_count] }
+}
+
+pub fn Search.next_pair(self) -> Pair {
+  match @stage {
+    :sweeping(index) => wide_pair(index)
+    :narrowing(narrowing) => narrowing.parent.quarter(narrowing.next)
+  }
+}
+
+// Takes the reading for `next_pair`. Returns a narrow pair whenever it has arrived at one.
+pub fn Search.record(edit self, reading: Strength?) -> Path? {
+  match @stage {
+    :sweeping(index) => {
+      @leads[index] = reading
+      if index + 1 < wide_pair_count { @stage = :sweeping(index + 1) } else { @follow_next_lead() }
+      none
+    }
+    :narrowing(narrowing) => @narrow_down(narrowing, reading)
+  }
+}
+
+fn Search.narrow_down(edit self, narrowing: Narrowing, reading: Strength?) -> Path? {
+  var best = narrowing.best
+  if reading is some(strength) and not (best is some(path) and path.strength >= strength) {
+    best = Path { pair: narrowing.parent.quarter(narrowing.next), strength }
+  }
+
+  if narrowing.next < 3 {
+    @stage = :narrowing(Narrowing { parent: narrowing.parent, next: narrowing.next + 1, best })
+    return none
+  }
+
+  if best is some(path) and path.pair.width != :narrow {
+    @stage = :narrowing(Narrowing { parent: path.pair })
+    return none
+  }
+
+  @follow_next_lead()
+  best
+}
+
+fn Search.follow_next_lead(edit self) {
+  var strongest: WideIndex? = none, top = Int.min_value()
+  for index, lead in @leads {
+    if lead is some(strength) and strength > top { (strongest, top) = (u8(index), Int(strength)) }
+  }
+
+  if strongest is some(index) {
+    @leads[index] = none
+    @stage = :narrowing(Narrowing { parent: wide_pair(index) })
+  } else {
+    @stage = :sweeping(0)
+  }
+}

@@ -1,0 +1,83 @@
+import random
+import ./beamlink { Radio }
+import ./simulation { Point, Pose, Room, RoomRadio }
+
+fn covers(pair: Pair, narrow: Pair) -> Bool {
+  size = Int(pair.width.directions)
+  0 <= Int(narrow.base) - pair.base < size and 0 <= Int(narrow.headset) - pair.headset < size
+}
+
+// Ideal beams, which hear the strongest path that they cover and nothing else.
+fn hear(paths: [Path], pair: Pair) -> Strength? {
+  paths.filter(path => covers(pair, path.pair)).map(path => path.strength).max()
+}
+
+test "any lone path is found in 28 probes, from wide to narrow" {
+  target = Path { pair: Pair { base: u8(each(0..32)), headset: u8(each(0..32)) }, strength: -7 }
+  var search = Search(), widths = List<beams.Width>(), found: Path? = none
+  while found is none {
+    widths.push(search.next_pair().width)
+    found = search.record(hear([target], search.next_pair()))
+  }
+
+  expect found == target
+  expect widths.map(width => Int(width)) == [0; 16][..] + [1; 4] + [2; 4] + [3; 4]
+}
+
+test "paths come strongest first, and then the search begins again" {
+  weak = Path { pair: Pair { base: 1, headset: 2 }, strength: 10 }
+  strong = Path { pair: Pair { base: 30, headset: 17 }, strength: 30 }
+  var search = Search(), found = List<Path>()
+  for _ in 0..2 * (16 + 12 + 12) {
+    if search.record(hear([weak, strong], search.next_pair())) is some(path) { found.push(path) }
+  }
+
+  expect found == [strong, weak, strong, weak]
+}
+
+test "in silence it keeps sweeping" {
+  var search = Search()
+  for n in 0..50 {
+    expect search.next_pair() == wide_pair(n % 16)
+    expect search.record(none) is none
+  }
+}
+
+test "a lead that goes silent is dropped for the next one" {
+  var search = Search()
+  for index in 0..16 {
+    _ = search.record(if index == 3 { 9 } else if index == 5 { 4 } else { none })
+  }
+
+  for _ in 0..4 { expect search.record(none) is none }
+  expect search.next_pair() == wide_pair(5).quarter(0)
+}
+
+// The plain version: try every narrow pair.
+fn best_level(radio: RoomRadio) -> F64 {
+  var best = -F64.infinity()
+  for base in 0..32 {
+    for headset in 0..32 {
+      best = max(best, radio.level(Pair { base: u8(base), headset: u8(headset) }))
+    }
+  }
+
+  best
+}
+
+test "in a room, one round comes close to the best of all 1,024 narrow pairs" {
+  var rng = random.new(1)
+  for seed in 0..200 {
+    at = Point { x: 0.3 + 7.4 * rng.float(), y: 0.3 + 5.4 * rng.float() }
+    arm: F64? = if seed % 2 == 0 { 360.0 * rng.float() } else { none }
+    var radio = RoomRadio(Room {}, Pose { at, heading: 360.0 * rng.float(), arm }, seed)
+    var search = Search(), found = -F64.infinity()
+    for _ in 0..16 + 16 * 12 {
+      reading = with Radio = edit radio { Radio.probe(search.next_pair()) }
+      if search.record(reading) is some(path) { found = max(found, radio.level(path.pair)) }
+    }
+
+    // At the edge of a beam, noise can tip the choice toward its neighbor.
+    expect found >= best_level(radio) - 4.0
+  }
+}
