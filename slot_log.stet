@@ -1,0 +1,76 @@
+// The record of every slot that carried no data.
+
+// What became of a slot. Only `carried` means that a beam carried data.
+pub type Outcome =
+  | carried   // A frame was sent and acknowledged.
+  | idle      // An empty frame was sent and acknowledged.
+  | upkeep    // A probe out of the budget, while the link was up.
+  | lost      // A frame was sent and not acknowledged.
+  | fallback  // A probe of a remembered fallback, while the link was down.
+  | search    // A probe of a full search, while the link was down.
+  | skipped   // The caller didn't run the link.
+
+// A number of slots from one probe to the next. With less than 2, no data would ever be sent.
+pub type Period = Int where it >= 2
+
+// The slots `first`, `first + stride` and so on up to `last`, none of which carried data. The
+// stride is 1 except for upkeep, so that a healthy link needs one entry however long it runs.
+pub data Gap { first: Int, last: Int, stride: Int, outcome: Outcome }
+
+// Covers the slots from `start` up to but not including `end`. Its gaps are in order.
+pub type SlotLog {
+  pub readonly start: Int,
+  pub readonly end: Int,
+  pub readonly gaps: List<Gap>,
+  upkeep_period: Period,
+}
+
+pub fn starting_at(start: Int, upkeep_period: Period) -> SlotLog {
+  require start >= 0
+
+  SlotLog { start, end: start, gaps: [], upkeep_period }
+}
+
+// Adds the next slot.
+pub fn record(edit log: SlotLog, outcome: Outcome) {
+  if outcome != :carried {
+    stride = if outcome == :upkeep { log.upkeep_period } else { 1 }
+    add(edit log.gaps, Gap { first: log.end, last: log.end, stride, outcome })
+  }
+
+  log.end += 1
+}
+
+pub fn record_skipped(edit log: SlotLog, count: u32) {
+  if count == 0 { return }
+  first = log.end
+  log.end += count
+  add(edit log.gaps, Gap { first, last: log.end - 1, stride: 1, outcome: :skipped })
+}
+
+fn add(edit gaps: List<Gap>, gap: Gap) {
+  if edit gaps.last() is some(latest) and gap.continues(latest) {
+    latest.last = gap.last
+  } else {
+    gaps.push(gap)
+  }
+}
+
+fn Gap.continues(self, earlier: Gap) -> Bool {
+  @outcome == earlier.outcome and @stride == earlier.stride and @first - earlier.last == @stride
+}
+
+// Returns none for a slot that the log doesn't cover.
+pub fn SlotLog.outcome_at(self, slot: Int) -> Outcome? {
+  if not (@start <= slot < @end) { return none }
+  gap = @gaps.get(@gaps.partition_point(gap => gap.last < slot)) else return :carried
+  if gap.first <= slot and (slot - gap.first) % gap.stride == 0 { gap.outcome } else { :carried }
+}
+
+// The number of slots that had this outcome.
+pub fn SlotLog.count(self, outcome: Outcome) -> Int {
+  if outcome == :carried { return @end - @start - @gaps.sum(gap => gap.size()) }
+  @gaps.sum(gap => if gap.outcome == outcome { gap.size() } else { 0 })
+}
+
+fn Gap.size(self) -> Int { (@last - @first) / @stride + 1 }
