@@ -1,16 +1,7 @@
 import random
 import ./beamlink { Radio }
+import ./ideal { hear }
 import ./simulation { Point, Pose, Room, RoomRadio }
-
-fn covers(pair: Pair, narrow: Pair) -> Bool {
-  size = Int(pair.width.directions)
-  0 <= Int(narrow.base) - pair.base < size and 0 <= Int(narrow.headset) - pair.headset < size
-}
-
-// Ideal beams, which hear the strongest path that they cover and nothing else.
-fn hear(paths: [Path], pair: Pair) -> Strength? {
-  paths.filter(path => covers(pair, path.pair)).map(path => path.strength).max()
-}
 
 test "any lone path is found in 28 probes, from wide to narrow" {
   target = Path { pair: Pair { base: u8(each(0..32)), headset: u8(each(0..32)) }, strength: -7 }

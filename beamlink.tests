@@ -1,0 +1,55 @@
+import ./ideal { IdealRadio, path_at, run, times }
+
+// Returns a link that has just come up on the strongest of these paths.
+fn connected(paths: [Path], options: Options = Options {}) -> (Link, IdealRadio) {
+  var link = Link(options), radio = IdealRadio { paths }
+  expect run(edit link, edit radio, 28) == times(28, :search)
+  expect link.is_up()
+  (link, radio)
+}
+
+test "a new link searches, and then carries frames on the strongest path" {
+  var (link, radio) = connected([path_at(3, 20, 15), path_at(12, 5, 30)])
+  expect link.path == path_at(12, 5, 30)
+  with Radio = edit radio {
+    expect link.step("one") == :carried
+    expect link.step("") == :idle
+    expect link.step("two") == :carried
+  }
+
+  expect radio.received.map(frame => frame.utf8_lossy()) == ["one", "", "two"]
+  expect link.log.gaps == [
+    Gap { first: 0, last: 27, stride: 1, outcome: :search },
+    Gap { first: 29, last: 29, stride: 1, outcome: :idle },
+  ]
+}
+
+test "a path that's too weak isn't used" {
+  var link = Link(), radio = IdealRadio { paths: [path_at(3, 20, 7)] }
+  expect run(edit link, edit radio, 100) == times(100, :search)
+  _ = connected([path_at(3, 20, 8)])
+}
+
+test "two lost frames aren't a blockage, and three are" {
+  var (link, radio) = connected([path_at(12, 5, 30)])
+  for _ in 0..2 {
+    radio.paths = []
+    expect run(edit link, edit radio, 2) == times(2, :lost)
+    radio.paths = [path_at(12, 5, 30)]
+    expect run(edit link, edit radio, 1) == [:carried]
+  }
+
+  radio.paths = [path_at(25, 25, 12)]
+  expect run(edit link, edit radio, 32) == times(3, :lost) + times(28, :search) + [:carried]
+  expect link.path == path_at(25, 25, 12)
+}
+
+test "skipped slots are logged, and a new log takes up where the last one ended" {
+  var (link, radio) = connected([path_at(12, 5, 30)])
+  link.skip(5)
+  first = link.take_log()
+  link.skip(1)
+  _ = run(edit link, edit radio, 1)
+  expect (first.start, first.end, first.count(:skipped)) == (0, 33, 5)
+  expect [32, 33, 34, 35].map(slot => link.log.outcome_at(slot)) == [none, :skipped, :carried, none]
+}

@@ -1,0 +1,41 @@
+// A radio for tests, whose beams hear the strongest path that they cover and nothing else.
+import ./beamlink { Link, Outcome, Pair, Path, Radio, Strength }
+
+pub data IdealRadio { paths: List<Path>, probed: List<Pair> = [], received: List<List<u8>> = [] }
+
+pub IdealRadio is Radio {
+  fn probe(edit self, pair: Pair) -> Strength? {
+    @probed.push(pair)
+    hear(@paths, pair)
+  }
+
+  fn send(edit self, pair: Pair, frame: [u8]) -> Strength? {
+    strength = try hear(@paths, pair)
+    @received.push(frame)
+    strength
+  }
+}
+
+pub fn hear(paths: [Path], pair: Pair) -> Strength? {
+  paths.filter(path => covers(pair, path.pair)).map(path => path.strength).max()
+}
+
+fn covers(pair: Pair, narrow: Pair) -> Bool {
+  size = Int(pair.width.directions)
+  0 <= Int(narrow.base) - pair.base < size and 0 <= Int(narrow.headset) - pair.headset < size
+}
+
+pub fn path_at(base: u8, headset: u8, strength: Strength) -> Path {
+  Path { pair: Pair { base, headset }, strength }
+}
+
+pub fn run(edit link: Link, edit radio: IdealRadio, slots: Size) -> List<Outcome> {
+  var outcomes = List<Outcome>()
+  with Radio = edit radio {
+    for _ in 0..slots { outcomes.push(link.step("frame")) }
+  }
+
+  outcomes
+}
+
+pub fn times(count: Size, outcome: Outcome) -> List<Outcome> { List.filled(count, outcome) }
