@@ -42,13 +42,31 @@ pub data Options {
 
   // This many lost frames in a row are taken for a blockage.
   miss_limit: MissLimit = 3,
+
+  // The link moves to another pair only if it's stronger by more than this, so noise won't move it.
+  switch_margin: u8 = 1,
 }
+
+// What the budget's probes are spent on, in turn. A head turns much faster than its wearer walks
+// around the base, so the headset's neighbors get most of them.
+const rota: [Nudge; 6] = [
+  :headset_left,
+  :headset_right,
+  :base_left,
+  :headset_left,
+  :headset_right,
+  :base_right,
+]
+
+type RotaIndex = u8 where it < 6
 
 pub type Link {
   pub readonly options: Options,
   pub readonly path: Path?,  // The beams that carry data, or none while the link is down.
   pub readonly log: SlotLog,
-  misses: Int,  // How many frames in a row have been lost.
+  misses: Int,     // How many frames in a row have been lost.
+  sends_due: Int,  // How many more frames have to be sent before the budget allows a probe.
+  turn: RotaIndex,
   search: Search,
 }
 
@@ -59,6 +77,8 @@ pub fn Link.new(options: Options = Options {}) -> Link {
     path: none,
     log: slot_log.starting_at(0, options.probe_period),
     misses: 0,
+    sends_due: 0,
+    turn: 0,
     search: Search(),
   }
 }
@@ -69,7 +89,12 @@ pub fn Link.is_up(self) -> Bool { @path is not none }
 // `:carried`. Otherwise offer it again, or a newer one. With nothing to send, pass an empty frame,
 // which lets the link go on watching its beams.
 pub fn Link.step(edit self, frame: [u8]) -> Outcome uses Radio {
-  outcome = if @path is some(path) { @send(path.pair, frame) } else { @recover() }
+  outcome = if @path is some(path) {
+    if @sends_due > 0 { @send(path.pair, frame) } else { @keep_up(path) }
+  } else {
+    @recover()
+  }
+
   slot_log.record(edit @log, outcome)
   outcome
 }
@@ -84,6 +109,7 @@ pub fn Link.take_log(edit self) -> SlotLog {
 }
 
 fn Link.send(edit self, pair: Pair, frame: [u8]) -> Outcome {
+  @sends_due -= 1
   if Radio.send(pair, frame) is some(strength) {
     @path = Path { pair, strength }
     @misses = 0
@@ -102,7 +128,25 @@ fn Link.send(edit self, pair: Pair, frame: [u8]) -> Outcome {
 
 // Spends a slot on getting the link up again.
 fn Link.recover(edit self) -> Outcome {
-  reading = Radio.probe(@search.next_pair())
+  reading = @probe(@search.next_pair())
   if @search.record(reading) is some(found) and found.strength >= @options.usable { @path = found }
   :search
+}
+
+// Spends a slot of the budget.
+fn Link.keep_up(edit self, current: Path) -> Outcome {
+  pair = current.pair.nudged(rota[@turn])
+  @turn = (@turn + 1) % 6
+  if @probe(pair) is some(strength) and Int(strength) - current.strength > @options.switch_margin {
+    @path = Path { pair, strength }
+  }
+
+  :upkeep
+}
+
+// Every probe restarts the wait, even while the link is down. So a link that keeps dropping and
+// coming back doesn't get extra probes.
+fn Link.probe(edit self, pair: Pair) -> Strength? {
+  @sends_due = @options.probe_period - 1
+  Radio.probe(pair)
 }

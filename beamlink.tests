@@ -53,3 +53,29 @@ test "skipped slots are logged, and a new log takes up where the last one ended"
   expect (first.start, first.end, first.count(:skipped)) == (0, 33, 5)
   expect [32, 33, 34, 35].map(slot => link.log.outcome_at(slot)) == [none, :skipped, :carried, none]
 }
+
+test "a healthy link probes in exactly one slot of each period" {
+  period = each(2, 3, 20, 100)
+  var (link, radio) = connected([path_at(12, 5, 30)], Options { probe_period: period })
+  for _ in 0..10 {
+    expect run(edit link, edit radio, period) == times(period - 1, :carried) + [:upkeep]
+  }
+
+  expect radio.probed.size == 28 + 10
+  expect link.log.gaps.size == 2
+}
+
+test "the link follows a neighbor that has become stronger, without losing a frame" {
+  neighbor = each(path_at(0, 0, 30), path_at(0, 30, 30), path_at(1, 31, 30), path_at(31, 31, 30))
+  var (link, radio) = connected([path_at(0, 31, 30)])
+  radio.paths = [path_at(0, 31, 28), neighbor]
+  expect not run(edit link, edit radio, 16 * 20).has(:lost)
+  expect link.path == neighbor
+}
+
+test "a neighbor that's within the margin is left alone" {
+  var (link, radio) = connected([path_at(0, 31, 30)])
+  radio.paths.push(path_at(0, 0, 31))
+  _ = run(edit link, edit radio, 2000)
+  expect link.path == path_at(0, 31, 30)
+}
