@@ -6,6 +6,7 @@
 pub module
 
 import ./beams
+import ./fallbacks { Fallbacks }
 import ./search { Search }
 import ./slot_log
 
@@ -47,18 +48,34 @@ pub data Options {
   switch_margin: u8 = 1,
 }
 
+type Chore =
+  | track(Nudge)  // Try a neighbor of the pair that's in use.
+  | survey        // Go on with the search, to find reflections.
+
+const rota_size = 16
+
 // What the budget's probes are spent on, in turn. A head turns much faster than its wearer walks
-// around the base, so the headset's neighbors get most of them.
-const rota: [Nudge; 6] = [
-  :headset_left,
-  :headset_right,
-  :base_left,
-  :headset_left,
-  :headset_right,
-  :base_right,
+// around the base, so the headset's neighbors get half of them.
+const rota: [Chore; rota_size] = [
+  :track(:headset_left),
+  :survey,
+  :track(:headset_right),
+  :survey,
+  :track(:headset_left),
+  :survey,
+  :track(:headset_right),
+  :track(:base_left),
+  :track(:headset_left),
+  :survey,
+  :track(:headset_right),
+  :survey,
+  :track(:headset_left),
+  :survey,
+  :track(:headset_right),
+  :track(:base_right),
 ]
 
-type RotaIndex = u8 where it < 6
+type RotaIndex = u8 where it < rota_size
 
 pub type Link {
   pub readonly options: Options,
@@ -68,6 +85,7 @@ pub type Link {
   sends_due: Int,  // How many more frames have to be sent before the budget allows a probe.
   turn: RotaIndex,
   search: Search,
+  spares: Fallbacks,
 }
 
 // A new link is down, and starts with a full search at slot 0.
@@ -80,10 +98,14 @@ pub fn Link.new(options: Options = Options {}) -> Link {
     sends_due: 0,
     turn: 0,
     search: Search(),
+    spares: Fallbacks(),
   }
 }
 
 pub fn Link.is_up(self) -> Bool { @path is not none }
+
+// The paths that would be tried after a blockage, strongest first.
+pub fn Link.fallbacks(self) -> [Path] { @spares.paths() }
 
 // Runs one slot, with exactly one call to the radio. The frame has arrived if this returns
 // `:carried`. Otherwise offer it again, or a newer one. With nothing to send, pass an empty frame,
@@ -126,22 +148,64 @@ fn Link.send(edit self, pair: Pair, frame: [u8]) -> Outcome {
   :lost
 }
 
-// Spends a slot on getting the link up again.
+// Spends a slot on getting the link up again. Each fallback gets one try, and then is forgotten.
 fn Link.recover(edit self) -> Outcome {
-  reading = @probe(@search.next_pair())
-  if @search.record(reading) is some(found) and found.strength >= @options.usable { @path = found }
+  if @spares.take_strongest() is some(spare) {
+    if @probe(spare.pair) is some(strength) { @connect(Path { pair: spare.pair, strength }) }
+    return :fallback
+  }
+
+  if @advance_search() is some(found) { @connect(found) }
   :search
+}
+
+fn Link.connect(edit self, path: Path) {
+  if path.strength >= @options.usable { @path = path }
 }
 
 // Spends a slot of the budget.
 fn Link.keep_up(edit self, current: Path) -> Outcome {
-  pair = current.pair.nudged(rota[@turn])
-  @turn = (@turn + 1) % 6
-  if @probe(pair) is some(strength) and Int(strength) - current.strength > @options.switch_margin {
-    @path = Path { pair, strength }
+  chore = rota[@turn]
+  @turn = (@turn + 1) % rota_size
+  match chore {
+    :track(nudge) => @track(current, nudge)
+    :survey => if @advance_search() is some(found) { @consider(current, found) }
   }
 
   :upkeep
+}
+
+fn Link.track(edit self, current: Path, nudge: Nudge) {
+  pair = current.pair.nudged(nudge)
+  neighbor = Path { pair, strength: @probe(pair) else return }
+  if @options.prefers(neighbor, current) { @switch(current, neighbor) }
+}
+
+// Takes in a new measurement of a narrow pair, which may be swapped in or kept as a fallback.
+fn Link.consider(edit self, current: Path, found: Path) {
+  @spares.forget(found.pair)
+  if @options.prefers(found, current) { @switch(current, found) } else { @keep(current, found) }
+}
+
+fn Link.switch(edit self, from: Path, to: Path) {
+  @path = to
+  @spares.forget_near(to.pair)
+  @keep(to, from)
+}
+
+fn Link.keep(edit self, current: Path, spare: Path) {
+  if spare.strength >= @options.usable and not spare.pair.arrives_near(current.pair) {
+    @spares.remember(spare)
+  }
+}
+
+fn Options.prefers(self, other: Path, current: Path) -> Bool {
+  Int(other.strength) - current.strength > @switch_margin
+}
+
+fn Link.advance_search(edit self) -> Path? {
+  reading = @probe(@search.next_pair())
+  @search.record(reading)
 }
 
 // Every probe restarts the wait, even while the link is down. So a link that keeps dropping and

@@ -79,3 +79,61 @@ test "a neighbor that's within the margin is left alone" {
   _ = run(edit link, edit radio, 2000)
   expect link.path == path_at(0, 31, 30)
 }
+
+const direct = path_at(0, 0, 36)
+const strong_wall = path_at(9, 26, 22)
+const middle_wall = path_at(27, 9, 18)
+const weak_wall = path_at(17, 17, 12)
+
+// Returns a link that has had time to find all three walls, and has just sent a probe.
+fn settled() -> (Link, IdealRadio) {
+  var (link, radio) = connected([weak_wall, direct, strong_wall, middle_wall])
+  expect run(edit link, edit radio, 4000).count(outcome => outcome == :carried) == 3800
+  radio.probed.clear()
+  (link, radio)
+}
+
+test "reflections are found within the budget, and kept strongest first" {
+  (link, _) = settled()
+  expect link.path == direct
+  expect link.fallbacks() == [strong_wall, middle_wall, weak_wall]
+}
+
+test "a blockage costs four slots if the strongest fallback works" {
+  var (link, radio) = settled()
+  radio.paths = [weak_wall, strong_wall, middle_wall]
+  expect run(edit link, edit radio, 5) == times(3, :lost) + [:fallback, :carried]
+  expect link.path == strong_wall
+  expect link.fallbacks() == [middle_wall, weak_wall]
+}
+
+test "a fallback that's silent or too weak is passed over" {
+  var (link, radio) = settled()
+  radio.paths = [weak_wall, Path { ..middle_wall, strength: 7 }]
+  expect run(edit link, edit radio, 7) == times(3, :lost) + times(3, :fallback) + [:carried]
+  expect link.path == weak_wall
+}
+
+test "a full search begins only after every fallback has been tried, in order" {
+  var (link, radio) = settled()
+  radio.paths = []
+  expect run(edit link, edit radio, 8) == times(3, :lost) + times(3, :fallback) + times(2, :search)
+  expect radio.probed[..3] == [strong_wall.pair, middle_wall.pair, weak_wall.pair]
+  expect radio.probed[3..] == [beams.wide_pair(0), beams.wide_pair(1)]
+}
+
+test "when the arm comes down, the link swaps back without losing a frame" {
+  var (link, radio) = settled()
+  radio.paths = [weak_wall, strong_wall, middle_wall]
+  _ = run(edit link, edit radio, 1000)
+  radio.paths.push(direct)
+  expect not run(edit link, edit radio, 8000).has(:lost)
+  expect link.path == direct
+  expect link.fallbacks() == [strong_wall, middle_wall, weak_wall]
+}
+
+test "a path that arrives beside the one in use isn't a fallback" {
+  var (link, radio) = connected([direct, path_at(16, 30, 20), path_at(16, 3, 15)])
+  _ = run(edit link, edit radio, 4000)
+  expect link.fallbacks() == [path_at(16, 3, 15)]
+}

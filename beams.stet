@@ -61,6 +61,13 @@ pub fn Pair.nudged(self, nudge: Nudge) -> Pair {
   Pair { ..self, base: turned(@base, nudge.base), headset: turned(@headset, nudge.headset) }
 }
 
+// Whether two narrow pairs reach the headset from within two directions of each other. If so, they
+// are either one path, or two that the same arm would block, so neither can back up the other.
+pub fn Pair.arrives_near(self, other: Pair) -> Bool {
+  apart = (Int(@headset) - other.headset).abs()
+  min(apart, direction_count - apart) <= 2
+}
+
 fn turned(direction: Direction, steps: Int) -> Direction {
   require -direction_count <= steps <= direction_count
 

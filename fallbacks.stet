@@ -1,0 +1,50 @@
+// The other paths that the link knows of, strongest first. They're mostly reflections off walls.
+
+import ./beams { Pair, Path }
+
+// The direct path and four walls make five paths, one of which is in use.
+const capacity = 4
+
+const unused = Path { pair: Pair { base: 0, headset: 0 }, strength: 0 }
+
+pub type Fallbacks { items: [Path; capacity], size: Size } where size <= capacity
+
+pub fn Fallbacks.new() -> Fallbacks { Fallbacks { items: [unused; capacity], size: 0 } }
+
+pub fn Fallbacks.paths(self) -> [Path] { @items[..@size] }
+
+// Keeps a path, unless a fallback that's at least as strong arrives from about the same direction,
+// or there's no room because all are at least as strong.
+pub fn Fallbacks.remember(edit self, path: Path) {
+  if @paths().any(kept => kept.pair.arrives_near(path.pair) and kept.strength >= path.strength) {
+    return
+  }
+
+  @forget_near(path.pair)
+  at = @paths().find_where(kept => kept.strength < path.strength) else @size
+  if at == capacity { return }
+  @size = min(@size + 1, capacity)
+  for i in reverse at + 1..@size { @items[i] = @items[i - 1] }
+  @items[at] = path
+}
+
+pub fn Fallbacks.forget(edit self, pair: Pair) {
+  if @paths().find_where(kept => kept.pair == pair) is some(at) { @remove(at) }
+}
+
+pub fn Fallbacks.forget_near(edit self, pair: Pair) {
+  while @paths().find_where(kept => kept.pair.arrives_near(pair)) is some(at) { @remove(at) }
+}
+
+pub fn Fallbacks.take_strongest(edit self) -> Path? {
+  strongest = try @paths().first()
+  @remove(0)
+  strongest
+}
+
+fn Fallbacks.remove(edit self, at: Size) {
+  require at < @size
+
+  for i in at + 1..@size { @items[i - 1] = @items[i] }
+  @size -= 1
+}

@@ -1,0 +1,54 @@
+import ./ideal { path_at }
+
+// Few strengths and base directions, so that ties and repeats are common.
+type Level = i8 where 0 <= it <= 3
+type Heading = u8 where it < 32
+
+type Change =
+  | remember(Bool, Heading, Level)
+  | forget(Heading)
+  | forget_near(Heading)
+  | take_strongest
+
+fn is_near(a: u8, b: u8) -> Bool { [30, 31, 0, 1, 2].has((Int(a) - b).floor_mod(32)) }
+
+test "the fallbacks agree with a plain sorted list" (changes: List<Change>) {
+  var fallbacks = Fallbacks(), list = List<Path>()
+  for change in changes {
+    match change {
+      :remember(is_other_base, headset, strength) => {
+        path = path_at(u8(Int(is_other_base)), headset, strength)
+        fallbacks.remember(path)
+        rivals = list.filter(kept => is_near(kept.pair.headset, headset))
+        if rivals.all(rival => rival.strength < strength) {
+          list = list.filter(kept => not rivals.has(kept)) + [path]
+          list.sort_by(kept => -Int(kept.strength))
+          list.truncate(4)
+        }
+      }
+      :forget(headset) => {
+        fallbacks.forget(Pair { base: 0, headset })
+        list.retain(kept => kept.pair != Pair { base: 0, headset })
+      }
+      :forget_near(headset) => {
+        fallbacks.forget_near(Pair { base: 0, headset })
+        list.retain(kept => not is_near(kept.pair.headset, headset))
+      }
+      :take_strongest => {
+        expect fallbacks.take_strongest() == list.first()
+        if not list.is_empty() { list.remove(0) }
+      }
+    }
+
+    expect fallbacks.paths() == list
+  }
+}
+
+test "when it's full, the weakest gives way" {
+  var fallbacks = Fallbacks()
+  for at, strength in [i8(12), 20, 9, 15, 30, 8] {
+    fallbacks.remember(path_at(0, u8(at * 5), strength))
+  }
+
+  expect fallbacks.paths().map(path => path.strength) == [30, 20, 15, 12]
+}
