@@ -1,0 +1,52 @@
+import ./beamlink { Link, Radio }
+import ./simulation { RoomRadio }
+
+test "a walker stays in the room, at a human pace, and raises an arm at times" {
+  var walk = Walk(Room {}, each(1, 2)), raised = 0
+  for _ in 0..30_000 {
+    before = walk.pose
+    after = walk.advance()
+    expect Room {}.has(after.at)
+    expect (after.at.x - before.at.x).hypot(after.at.y - before.at.y) < 0.00121
+    expect (after.heading - before.heading).abs() < 0.2501
+    if after.arm is not none { raised += 1 }
+  }
+
+  expect 3000 < raised < 15_000
+}
+
+test "a walk needs a valid room" { expect Walk(Room { depth: 0.0 }, 1) fails :bad_room }
+
+// Returns a link that has followed a walker, in slots of 100 microseconds.
+fn link_after_walk(seconds: Int, seed: Int) -> Link {
+  var walk = Walk(Room {}, seed), radio = RoomRadio(Room {}, walk.pose, seed), link = Link()
+  for _ in 0..seconds * 1000 {
+    radio.move_to(walk.advance())
+    with Radio = edit radio {
+      for _ in 0..10 { _ = link.step("frame") }
+    }
+  }
+
+  link
+}
+
+test "on a walk, searching takes little airtime, and nearly all the rest carries data" {
+  log = link_after_walk(20, each(1, 2, 3)).log
+  probes = log.count(:upkeep) + log.count(:fallback) + log.count(:search)
+  expect probes * 1000 <= log.end * 53
+  expect log.count(:carried) * 1000 >= log.end * 946
+}
+
+test "the link follows a head that turns at 600 degrees a second, without losing a frame" {
+  var pose = Pose { at: Point { x: 4.0, y: 2.8 }, heading: 90.0 }
+  var radio = RoomRadio(Room {}, pose, 1), link = Link()
+  for millisecond in 0..600 {
+    pose.heading += if millisecond < 300 { 0.6 } else { -0.6 }
+    radio.move_to(pose)
+    with Radio = edit radio {
+      for _ in 0..10 { _ = link.step("frame") }
+    }
+  }
+
+  expect (link.log.count(:search), link.log.count(:lost)) == (28, 0)
+}
