@@ -50,32 +50,21 @@ pub data Options {
 
 type Chore =
   | track(Nudge)  // Try a neighbor of the pair that's in use.
+  | refresh       // Measure a fallback, or one of its neighbors.
   | survey        // Go on with the search, to find reflections.
 
-const rota_size = 16
+type Turn = u8 where it < 16
 
 // What the budget's probes are spent on, in turn. A head turns much faster than its wearer walks
-// around the base, so the headset's neighbors get half of them.
-const rota: [Chore; rota_size] = [
-  :track(:headset_left),
-  :survey,
-  :track(:headset_right),
-  :survey,
-  :track(:headset_left),
-  :survey,
-  :track(:headset_right),
-  :track(:base_left),
-  :track(:headset_left),
-  :survey,
-  :track(:headset_right),
-  :survey,
-  :track(:headset_left),
-  :survey,
-  :track(:headset_right),
-  :track(:base_right),
-]
-
-type RotaIndex = u8 where it < rota_size
+// around the base, so the headset's neighbors are tried more often.
+table chore_for(turn: Turn) -> Chore {
+  0 or 8            => :track(:headset_left)
+  4 or 12           => :track(:headset_right)
+  2                 => :track(:base_left)
+  10                => :track(:base_right)
+  1 or 5 or 9 or 13 => :refresh
+  else              => :survey
+}
 
 pub type Link {
   pub readonly options: Options,
@@ -83,7 +72,7 @@ pub type Link {
   pub readonly log: SlotLog,
   misses: Int,     // How many frames in a row have been lost.
   sends_due: Int,  // How many more frames have to be sent before the budget allows a probe.
-  turn: RotaIndex,
+  turn: Turn,
   search: Search,
   spares: Fallbacks,
 }
@@ -165,11 +154,12 @@ fn Link.connect(edit self, path: Path) {
 
 // Spends a slot of the budget.
 fn Link.keep_up(edit self, current: Path) -> Outcome {
-  chore = rota[@turn]
-  @turn = (@turn + 1) % rota_size
+  chore = chore_for(@turn)
+  @turn = (@turn + 1) % 16
   match chore {
     :track(nudge) => @track(current, nudge)
-    :survey => if @advance_search() is some(found) { @consider(current, found) }
+    :refresh => @refresh(current)
+    :survey => @survey(current)
   }
 
   :upkeep
@@ -178,7 +168,24 @@ fn Link.keep_up(edit self, current: Path) -> Outcome {
 fn Link.track(edit self, current: Path, nudge: Nudge) {
   pair = current.pair.nudged(nudge)
   neighbor = Path { pair, strength: @probe(pair) else return }
-  if @options.prefers(neighbor, current) { @switch(current, neighbor) }
+  if not @options.prefers(neighbor, current) { return }
+
+  // A move at the headset is mostly a turn of the head, which moves every path alike.
+  if nudge.headset != 0 { @spares.nudge_all(nudge) }
+  @switch(current, neighbor)
+}
+
+fn Link.refresh(edit self, current: Path) {
+  pair = @spares.next_to_check() else return @survey(current)
+  if @probe(pair) is some(strength) {
+    @consider(current, Path { pair, strength })
+  } else {
+    @spares.forget(pair)
+  }
+}
+
+fn Link.survey(edit self, current: Path) {
+  if @advance_search() is some(found) { @consider(current, found) }
 }
 
 // Takes in a new measurement of a narrow pair, which may be swapped in or kept as a fallback.

@@ -137,3 +137,24 @@ test "a path that arrives beside the one in use isn't a fallback" {
   _ = run(edit link, edit radio, 4000)
   expect link.fallbacks() == [path_at(16, 3, 15)]
 }
+
+test "a fallback is followed as it drifts, reordered as it fades, and dropped when it's gone" {
+  var (link, radio) = settled()
+  drifted = path_at(10, 26, 23)
+  faded = Path { ..middle_wall, strength: 9 }
+  radio.paths = [direct, strong_wall, drifted, faded, weak_wall]
+  _ = run(edit link, edit radio, 3000)
+  expect link.fallbacks() == [drifted, weak_wall, faded]
+
+  radio.paths = [direct, drifted, Path { ..weak_wall, strength: 7 }]
+  _ = run(edit link, edit radio, 3000)
+  expect link.fallbacks() == [drifted]
+}
+
+test "a turn of the head moves the fallbacks along with the pair in use" {
+  var (link, radio) = settled()
+  turned = radio.paths.map(path => Path { ..path, pair: path.pair.nudged(:headset_left) })
+  radio.paths.push(Path { ..direct, pair: direct.pair.nudged(:headset_left), strength: 40 })
+  while link.path == direct { _ = run(edit link, edit radio, 1) }
+  expect link.fallbacks() == [turned[2], turned[3], turned[0]]
+}

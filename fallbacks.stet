@@ -1,15 +1,21 @@
 // The other paths that the link knows of, strongest first. They're mostly reflections off walls.
 
-import ./beams { Pair, Path }
+import ./beams { Nudge, Pair, Path }
 
 // The direct path and four walls make five paths, one of which is in use.
 const capacity = 4
 
 const unused = Path { pair: Pair { base: 0, headset: 0 }, strength: 0 }
 
-pub type Fallbacks { items: [Path; capacity], size: Size } where size <= capacity
+// A fallback takes five checks, and one to four fallbacks all go into twelve.
+const check_cycle = 5 * 12
 
-pub fn Fallbacks.new() -> Fallbacks { Fallbacks { items: [unused; capacity], size: 0 } }
+type CheckCount = u8 where it < check_cycle
+
+pub type Fallbacks { items: [Path; capacity], size: Size, checks: CheckCount }
+  where size <= capacity
+
+pub fn Fallbacks.new() -> Fallbacks { Fallbacks { items: [unused; capacity], size: 0, checks: 0 } }
 
 pub fn Fallbacks.paths(self) -> [Path] { @items[..@size] }
 
@@ -40,6 +46,20 @@ pub fn Fallbacks.take_strongest(edit self) -> Path? {
   strongest = try @paths().first()
   @remove(0)
   strongest
+}
+
+// Goes through the fallbacks in turn, returning each one's four neighbors and then its own pair. So
+// one that has drifted is followed before it can be found too weak and dropped.
+pub fn Fallbacks.next_to_check(edit self) -> Pair? {
+  if @size == 0 { return none }
+  pair = @items[Int(@checks) / 5 % @size].pair
+  nudge = Nudge.all.get(@checks % 5)
+  @checks = (@checks + 1) % check_cycle
+  pair.nudged(nudge else return pair)
+}
+
+pub fn Fallbacks.nudge_all(edit self, nudge: Nudge) {
+  for i in 0..@size { @items[i].pair = @items[i].pair.nudged(nudge) }
 }
 
 fn Fallbacks.remove(edit self, at: Size) {

@@ -52,3 +52,17 @@ test "when it's full, the weakest gives way" {
 
   expect fallbacks.paths().map(path => path.strength) == [30, 20, 15, 12]
 }
+
+test "one cycle checks each fallback and its four neighbors, and nothing else" {
+  var fallbacks = Fallbacks(), expected = Set<Pair>(), checked = Set<Pair>()
+  expect fallbacks.next_to_check() is none
+  for at in 0..each(1..=4) {
+    headset = u8(at * 5 + 1)
+    fallbacks.remember(path_at(7, headset, 20))
+    for base in [u8(6), 7, 8] { expected.add(Pair { base, headset }) }
+    for beside in [headset - 1, headset + 1] { expected.add(Pair { base: 7, headset: beside }) }
+  }
+
+  for _ in 0..5 * fallbacks.size { checked.add(fallbacks.next_to_check() else panic("none")) }
+  expect checked == expected
+}

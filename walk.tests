@@ -50,3 +50,22 @@ test "the link follows a head that turns at 600 degrees a second, without losing
 
   expect (link.log.count(:search), link.log.count(:lost)) == (28, 0)
 }
+
+test "on a walk, the link usually has a fallback, and its fallbacks really work" {
+  var walk = Walk(Room {}, 1), radio = RoomRadio(Room {}, walk.pose, 1), link = Link()
+  var covered = 0, remembered = 0, working = 0
+  for _ in 0..30_000 {
+    radio.move_to(walk.advance())
+    with Radio = edit radio {
+      for _ in 0..10 { _ = link.step("frame") }
+    }
+
+    good = link.fallbacks().count(spare => radio.level(spare.pair) >= 8.0)
+    covered += Int(good > 0)
+    working += good
+    remembered += link.fallbacks().size
+  }
+
+  expect covered * 100 >= 30_000 * 60
+  expect working * 100 >= remembered * 85
+}
