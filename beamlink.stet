@@ -100,6 +100,19 @@ pub fn Link.fallbacks(self) -> [Path] { @spares.paths() }
 // `:carried`. Otherwise offer it again, or a newer one. With nothing to send, pass an empty frame,
 // which lets the link go on watching its beams.
 pub fn Link.step(edit self, frame: [u8]) -> Outcome uses Radio {
+  claim Radio.probe.calls.size + Radio.send.calls.size == 1
+
+  // A frame is reported as carried just when that frame was sent and acknowledged.
+  claim before Radio.send(_, sent) { sent == frame }
+  claim (result == :carried) == (Radio.send returned some(_) and not frame.is_empty())
+
+  // The log gains this slot, and its other slots stay as they were.
+  claim @log.start == old @log.start and @log.end == old @log.end + 1
+  claim every slot: Int {
+    @log.outcome_at(slot)
+      == if slot == old @log.end { some(result) } else { (old @log).outcome_at(slot) }
+  }
+
   outcome = if @path is some(path) {
     if @sends_due > 0 { @send(path.pair, frame) } else { @keep_up(path) }
   } else {
@@ -111,10 +124,24 @@ pub fn Link.step(edit self, frame: [u8]) -> Outcome uses Radio {
 }
 
 // Logs slots that went by without a step, so that slot numbers keep time with the caller's clock.
-pub fn Link.skip(edit self, count: u32) { slot_log.record_skipped(edit @log, count) }
+pub fn Link.skip(edit self, count: u32) {
+  claim @log.start == old @log.start and @log.end == old @log.end + count
+  claim every slot: Int {
+    @log.outcome_at(slot)
+      == if old @log.end <= slot < @log.end {
+        some(Outcome.skipped)
+      } else {
+        (old @log).outcome_at(slot)
+      }
+  }
+
+  slot_log.record_skipped(edit @log, count)
+}
 
 // Hands over the log so far, and starts a new one at the next slot. This frees the link's memory.
 pub fn Link.take_log(edit self) -> SlotLog {
+  claim identical(result, old @log) and @log.start == result.end and @log.end == result.end
+
   next = slot_log.starting_at(@log.end, @options.probe_period)
   replace(edit @log, next)
 }

@@ -16,6 +16,11 @@ pub type Period = Int where it >= 2
 // The slots `first`, `first + stride` and so on up to `last`, none of which carried data. The
 // stride is 1 except for upkeep, so that a healthy link needs one entry however long it runs.
 pub data Gap { first: Int, last: Int, stride: Int, outcome: Outcome }
+  where 0 <= first <= last and stride >= 1 and (last - first) % stride == 0
+
+pub spec fn Gap.covers(self, slot: Int) -> Bool {
+  @first <= slot <= @last and (slot - @first) % @stride == 0
+}
 
 // Covers the slots from `start` up to but not including `end`. Its gaps are in order.
 pub type SlotLog {
@@ -23,6 +28,18 @@ pub type SlotLog {
   pub readonly end: Int,
   pub readonly gaps: List<Gap>,
   upkeep_period: Period,
+}
+  claim 0 <= @start <= @end
+  claim every gap in @gaps {
+    @start <= gap.first and gap.last < @end and gap.outcome != :carried
+  }
+  claim every j in 0..@gaps.size {
+    every i in 0..j { @gaps[i].last < @gaps[j].first }
+  }
+
+// Whether the log has this slot down as one that carried no data, for this reason.
+pub spec fn SlotLog.lists(self, slot: Int, outcome: Outcome) -> Bool {
+  any gap in @gaps { gap.covers(slot) and gap.outcome == outcome }
 }
 
 pub fn starting_at(start: Int, upkeep_period: Period) -> SlotLog {
@@ -33,6 +50,15 @@ pub fn starting_at(start: Int, upkeep_period: Period) -> SlotLog {
 
 // Adds the next slot.
 pub fn record(edit log: SlotLog, outcome: Outcome) {
+  claim log.start == old log.start and log.end == old log.end + 1
+  claim every slot: Int {
+    every listed: Outcome {
+      log.lists(slot, listed)
+        == ((old log).lists(slot, listed)
+          or (slot == old log.end and listed == outcome and outcome != :carried))
+    }
+  }
+
   if outcome != :carried {
     stride = if outcome == :upkeep { log.upkeep_period } else { 1 }
     add(edit log.gaps, Gap { first: log.end, last: log.end, stride, outcome })
@@ -42,6 +68,14 @@ pub fn record(edit log: SlotLog, outcome: Outcome) {
 }
 
 pub fn record_skipped(edit log: SlotLog, count: u32) {
+  claim log.start == old log.start and log.end == old log.end + count
+  claim every slot: Int {
+    every listed: Outcome {
+      log.lists(slot, listed)
+        == ((old log).lists(slot, listed) or (old log.end <= slot < log.end and listed == :skipped))
+    }
+  }
+
   if count == 0 { return }
   first = log.end
   log.end += count
@@ -62,6 +96,11 @@ fn Gap.continues(self, earlier: Gap) -> Bool {
 
 // Returns none for a slot that the log doesn't cover.
 pub fn SlotLog.outcome_at(self, slot: Int) -> Outcome? {
+  claim (result is not none) == (@start <= slot < @end)
+  claim every listed: Outcome {
+    @lists(slot, listed) == (result == listed and listed != :carried)
+  }
+
   if not (@start <= slot < @end) { return none }
   gap = @gaps.get(@gaps.partition_point(gap => gap.last < slot)) else return :carried
   if gap.first <= slot and (slot - gap.first) % gap.stride == 0 { gap.outcome } else { :carried }
