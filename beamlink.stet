@@ -70,12 +70,14 @@ pub type Link {
   pub readonly options: Options,
   pub readonly path: Path?,  // The beams that carry data, or none while the link is down.
   pub readonly log: SlotLog,
-  misses: Int,     // How many frames in a row have been lost.
-  sends_due: Int,  // How many more frames have to be sent before the budget allows a probe.
+  pub readonly misses: Int,     // How many frames in a row have been lost.
+  pub readonly sends_due: Int,  // How many more frames have to be sent before the next probe.
   turn: Turn,
   search: Search,
   spares: Fallbacks,
 }
+  claim 0 <= @sends_due < @options.probe_period
+  claim 0 <= @misses < @options.miss_limit
 
 // A new link is down, and starts with a full search at slot 0.
 pub fn Link.new(options: Options = Options {}) -> Link {
@@ -94,7 +96,13 @@ pub fn Link.new(options: Options = Options {}) -> Link {
 pub fn Link.is_up(self) -> Bool { @path is not none }
 
 // The paths that would be tried after a blockage, strongest first.
-pub fn Link.fallbacks(self) -> [Path] { @spares.paths() }
+pub fn Link.fallbacks(self) -> [Path] {
+  claim every j in 0..result.size {
+    every i in 0..j { result[i].strength >= result[j].strength }
+  }
+
+  @spares.paths()
+}
 
 // Runs one slot, with exactly one call to the radio. The frame has arrived if this returns
 // `:carried`. Otherwise offer it again, or a newer one. With nothing to send, pass an empty frame,
@@ -105,6 +113,40 @@ pub fn Link.step(edit self, frame: [u8]) -> Outcome uses Radio {
   // A frame is reported as carried just when that frame was sent and acknowledged.
   claim before Radio.send(_, sent) { sent == frame }
   claim (result == :carried) == (Radio.send returned some(_) and not frame.is_empty())
+
+  // While the link is up, it probes just when a period's frames have gone out since any probe.
+  claim @options == old @options
+  claim (Radio.send called) == (old @is_up() and old @sends_due > 0)
+  claim (result == :upkeep) == (old @is_up() and Radio.probe called)
+  claim @sends_due == if Radio.send called { old @sends_due - 1 } else { @options.probe_period - 1 }
+
+  // It can't get around the budget by calling itself down. Only a run of lost frames does that.
+  claim (result == :lost) == (Radio.send returned none)
+  claim if old @is_up() {
+    @is_up() == not (result == :lost and old @misses + 1 == @options.miss_limit)
+  }
+
+  claim @misses
+    == if Radio.probe called {
+      old @misses
+    } else if result == :lost and @is_up() {
+      old @misses + 1
+    } else {
+      0
+    }
+
+  // A blockage loses no fallback. They're then tried from the front, before any search.
+  claim if Radio.send called { @fallbacks() == (old self).fallbacks() }
+  claim (result == :search) == (not old @is_up() and (old self).fallbacks().is_empty())
+  claim if not old @is_up() and (old self).fallbacks().first() is some(strongest) {
+    result == :fallback
+      and Radio.probe(strongest.pair) called
+      and @fallbacks() == (old self).fallbacks()[1..]
+  }
+
+  claim if result == :fallback {
+    @is_up() == any Radio.probe(_) returned some(strength) { strength >= @options.usable }
+  }
 
   // The log gains this slot, and its other slots stay as they were.
   claim @log.start == old @log.start and @log.end == old @log.end + 1
@@ -147,6 +189,8 @@ pub fn Link.take_log(edit self) -> SlotLog {
 }
 
 fn Link.send(edit self, pair: Pair, frame: [u8]) -> Outcome {
+  proved require @sends_due > 0
+
   @sends_due -= 1
   if Radio.send(pair, frame) is some(strength) {
     @path = Path { pair, strength }

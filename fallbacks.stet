@@ -14,6 +14,9 @@ type CheckCount = u8 where it < check_cycle
 
 pub type Fallbacks { items: [Path; capacity], size: Size, checks: CheckCount }
   where size <= capacity
+  claim every j in 0..@size {
+    every i in 0..j { @items[i].strength >= @items[j].strength }
+  }
 
 pub fn Fallbacks.new() -> Fallbacks { Fallbacks { items: [unused; capacity], size: 0, checks: 0 } }
 
@@ -43,6 +46,9 @@ pub fn Fallbacks.forget_near(edit self, pair: Pair) {
 }
 
 pub fn Fallbacks.take_strongest(edit self) -> Path? {
+  claim result == (old self).paths().first()
+  claim @paths() == (old self).paths()[min(1, old @size)..]
+
   strongest = try @paths().first()
   @remove(0)
   strongest
