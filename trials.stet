@@ -29,10 +29,36 @@ table interrupts(outcome: Outcome) -> Bool {
 // Returns each run of slots in which no frame was acknowledged, unless it was nothing but upkeep.
 // A run that crosses an end of the trial is cut off there.
 pub fn interruptions(log: SlotLog, trial: Span) -> List<Span> fails NotLogged {
+  claim succeeds == (log.start <= trial.start <= trial.end <= log.end)
+  claim if succeeds {
+    are_apart(result) and every span in result { trial.start <= span.start <= span.end }
+  }
+
+  claim if succeeds {
+    every slot in trial.start..trial.end {
+      if is_interrupted(log, slot) { is_within(result, slot) }
+    }
+  }
+
   if not (log.start <= trial.start <= trial.end <= log.end) { fail NotLogged { trial } }
 
   var found = List<Span>()
-  for gap in log.gaps[log.gaps.partition_point(gap => gap.last < trial.start)..] {
+  for at in log.gaps.partition_point(gap => gap.last < trial.start)..log.gaps.size {
+    invariant are_apart(found)
+    invariant every span in found { trial.start <= span.start <= span.end <= trial.end }
+    invariant if log.gaps.get(at) is some(next) {
+      next.last >= trial.start and every span in found { span.start <= next.first }
+    }
+
+    invariant every i in 0..at {
+      every slot in trial.start..trial.end {
+        if log.gaps[i].first <= slot <= log.gaps[i].last and interrupts(log.gaps[i].outcome) {
+          is_within(found, slot)
+        }
+      }
+    }
+
+    gap = log.gaps[at]
     var start = max(gap.first, trial.start), end = min(gap.last + 1, trial.end)
     if start >= trial.end { break }
     if not interrupts(gap.outcome) { continue }
@@ -40,10 +66,21 @@ pub fn interruptions(log: SlotLog, trial: Span) -> List<Span> fails NotLogged {
     // The wearer can't tell a probe from the lost slots beside it, so it makes the run longer.
     while start > trial.start and log.outcome_at(start - 1) == :upkeep { start -= 1 }
     while end < trial.end and log.outcome_at(end) == :upkeep { end += 1 }
+    spec before = found
     if edit found.last() is some(latest) and latest.end >= start {
-      latest.end = end
+      latest.end = max(latest.end, end)
     } else {
       found.push(Span { start, end })
+    }
+
+    prove every i in 0..before.size {
+      found[i].start == before[i].start and found[i].end >= before[i].end
+    }
+
+    prove found[found.size - 1].start <= max(gap.first, trial.start)
+      and found[found.size - 1].end >= min(gap.last + 1, trial.end)
+    prove every slot: Int {
+      if is_within(before, slot) { is_within(found, slot) }
     }
   }
 
@@ -52,6 +89,35 @@ pub fn interruptions(log: SlotLog, trial: Span) -> List<Span> fails NotLogged {
 
 // Whether any one interruption, or all of them together, took more slots than the tolerance allows.
 pub fn is_spoiled(log: SlotLog, trial: Span, tolerance: Tolerance) -> Bool fails NotLogged {
-  lengths = interruptions(log, trial).map(span => span.end - span.start)
+  claim succeeds == (log.start <= trial.start <= trial.end <= log.end)
+
+  // A trial with too many interrupted slots in a row is never called clean.
+  claim if succeeds and not result {
+    every first in trial.start..trial.end - tolerance.longest {
+      any slot in first..=first + tolerance.longest { not is_interrupted(log, slot) }
+    }
+  }
+
+  spans = interruptions(log, trial)
+  prove every span in spans { not is_within(spans, span.end) }
+  prove every span in spans {
+    if span.end < trial.end { not is_interrupted(log, span.end) }
+  }
+
+  lengths = spans.map(span => span.end - span.start)
   lengths.any(length => length > tolerance.longest) or lengths.sum() > tolerance.total
+}
+
+spec fn is_interrupted(log: SlotLog, slot: Int) -> Bool {
+  any gap in log.gaps { gap.covers(slot) and interrupts(gap.outcome) }
+}
+
+spec fn is_within(spans: [Span], slot: Int) -> Bool {
+  any span in spans { span.start <= slot < span.end }
+}
+
+spec fn are_apart(spans: [Span]) -> Bool {
+  every j in 0..spans.size {
+    every i in 0..j { spans[i].end < spans[j].start }
+  }
 }
