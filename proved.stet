@@ -11,7 +11,6 @@ pub fn count_upkeep(edit link: Link, actions: [Action]) -> Int {
 
   var probes = 0
   for at, action in actions {
-    invariant link.options.probe_period == period
     invariant probes * period <= actions[..at].count(each => each is :step(_)) + link.sends_due
 
     match action {

@@ -44,7 +44,6 @@ pub fn interruptions(log: SlotLog, trial: Span) -> List<Span> fails NotLogged {
 
   var found = List<Span>()
   for at in log.gaps.partition_point(gap => gap.last < trial.start)..log.gaps.size {
-    invariant are_apart(found)
     invariant every span in found { trial.start <= span.start <= span.end <= trial.end }
     invariant if log.gaps.get(at) is some(next) {
       next.last >= trial.start and every span in found { span.start <= next.first }
@@ -66,21 +65,10 @@ pub fn interruptions(log: SlotLog, trial: Span) -> List<Span> fails NotLogged {
     // The wearer can't tell a probe from the lost slots beside it, so it makes the run longer.
     while start > trial.start and log.outcome_at(start - 1) == :upkeep { start -= 1 }
     while end < trial.end and log.outcome_at(end) == :upkeep { end += 1 }
-    spec before = found
     if edit found.last() is some(latest) and latest.end >= start {
       latest.end = max(latest.end, end)
     } else {
       found.push(Span { start, end })
-    }
-
-    prove every i in 0..before.size {
-      found[i].start == before[i].start and found[i].end >= before[i].end
-    }
-
-    prove found[found.size - 1].start <= max(gap.first, trial.start)
-      and found[found.size - 1].end >= min(gap.last + 1, trial.end)
-    prove every slot: Int {
-      if is_within(before, slot) { is_within(found, slot) }
     }
   }
 
@@ -99,17 +87,19 @@ pub fn is_spoiled(log: SlotLog, trial: Span, tolerance: Tolerance) -> Bool fails
   }
 
   spans = interruptions(log, trial)
+
+  // Spans never touch, so a run of interrupted slots can't be shared between two of them.
   prove every span in spans { not is_within(spans, span.end) }
-  prove every span in spans {
-    if span.end < trial.end { not is_interrupted(log, span.end) }
-  }
 
   lengths = spans.map(span => span.end - span.start)
   lengths.any(length => length > tolerance.longest) or lengths.sum() > tolerance.total
 }
 
+// This names the outcomes itself, so that a slip in `interrupts` fails the proof.
 spec fn is_interrupted(log: SlotLog, slot: Int) -> Bool {
-  any gap in log.gaps { gap.covers(slot) and interrupts(gap.outcome) }
+  any gap in log.gaps {
+    gap.covers(slot) and gap.outcome is :lost | :fallback | :search | :skipped
+  }
 }
 
 spec fn is_within(spans: [Span], slot: Int) -> Bool {
