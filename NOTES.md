@@ -12,3 +12,14 @@
 4. I'm never told that a frame arrived unless the other end acknowledged it.
 5. A trial that was interrupted for longer than I allow is never called clean.
 6. As I walk, turn and raise an arm, the link stays with me, and searching takes a small share of all the airtime.
+
+## Other rules
+- A frame whose acknowledgment is lost is logged as lost, though it may have arrived. A receiver that minds repeats has to number its frames.
+- A fallback gets one probe after a blockage. If that fails, it's forgotten until a search finds it again.
+- A path that reaches the headset within two narrow beams of the one in use, or of a stronger fallback, isn't kept as a fallback, since one arm would block both.
+- The link swaps to a stronger path whenever it measures one, without waiting for a blockage. A swap costs no slot.
+- A search after a blockage stops at the first usable pair. Better ones are looked for within the budget.
+- The link trusts a probe: a pair that measures `usable` or more is taken to carry frames. If `usable` is below what frames need, it will keep choosing such a pair and losing it, and the log will show that.
+- A path can be found only if its wide beams can be heard, so a radio's probes have to reach about 24 dB below `usable`.
+- Skipped slots count as an interruption, and earn no probes. Idle slots don't count as one, and do earn probes.
+- An interruption that crosses the start or end of a trial counts only for the part that's inside.

@@ -1,3 +1,70 @@
 # beamlink
 
-A directional radio link for a wireless headset. It's being built: see SPEC.md and NOTES.md.
+A directional radio link for a wireless headset. It searches pairs of beams from wide to narrow, follows them as the wearer walks and turns, and swaps to a remembered wall reflection when a head or an arm gets in the way. It carries your frames between probes, and logs every slot that carried no data, so that you can exclude spoiled trials.
+
+Add it to a program with `stet add PATH/TO/beamlink lab/beamlink`. This runs one trial in a simulated room:
+
+```stet
+import lab/beamlink { Link, Radio }
+import lab/beamlink/simulation { Room, RoomRadio }
+import lab/beamlink/trials { Span, Tolerance }
+import lab/beamlink/walk { Walk }
+
+fn main() {
+  var walker = Walk(Room {}, 1), radio = RoomRadio(Room {}, walker.pose, 1), link = Link()
+
+  // Five seconds, in slots of 100 microseconds.
+  var delivered = 0
+  for _ in 0..5000 {
+    radio.move_to(walker.advance())
+    with Radio = edit radio {
+      for _ in 0..10 {
+        // Unless the frame was carried, the next slot offers the same one again.
+        if link.step("frame {delivered}") == :carried { delivered += 1 }
+      }
+    }
+  }
+
+  // The trial began after the first second, and can bear 2 ms at a time and 10 ms in all.
+  trial = Span { start: 10_000, end: link.log.end }
+  spoiled = trials.is_spoiled(link.log, trial, Tolerance { longest: 20, total: 100 })
+  Console.print("{delivered} frames delivered, trial spoiled: {spoiled}")
+}
+```
+
+demo/main.stet runs twelve trials, and shows where the airtime went. Build it with `stet build demo/main.stet -o tmp/demo`, and run `tmp/demo`. For real hardware, provide the `Radio` port's two operations, `probe` and `send`.
+
+## Calls
+| Call | What it does |
+|-|-|
+| `Link(options)` | Makes a link. `Options` sets the budget (one probe in 20 slots), the weakest usable signal (8 dB), how many lost frames in a row mean a blockage (3), and the margin for changing beams (1 dB). |
+| `link.step(frame)` | Runs one slot, which sends the frame or probes. Returns the slot's outcome. With nothing to send, pass an empty frame. |
+| `link.skip(count)` | Logs slots that you missed, so that slot numbers keep time with your clock. |
+| `link.path`, `link.fallbacks()` | The beams in use, and those in reserve. |
+| `link.log` | Has `outcome_at(slot)`, `count(outcome)`, and the raw `gaps`. |
+| `link.take_log()` | Hands over the log and starts a new one. Call it between trials, since the log is the only part of a link that grows. |
+| `trials.interruptions(log, trial)` | Lists the runs of slots in which nothing got through. A routine probe by itself isn't one. |
+| `trials.is_spoiled(log, trial, tolerance)` | Says whether they were too long. Both calls fail if the log doesn't cover the trial. |
+
+A slot's outcome is `carried`, `idle` (an empty frame), `upkeep` (a probe while the link was up), `lost`, `fallback` or `search` (probes while it was down), or `skipped`.
+
+## How it works
+Each end has 4 wide beams, which halve three times into 32 narrow ones. A search usually finds a narrow pair in 28 probes, out of 1,024 pairs. While the link is up, the budget goes to the neighbors of the pair in use, to measuring up to four fallbacks again, and to a slow search for more. The fallbacks turn with the head.
+
+In a simulated hour of walking (bench/main.stet), probes took 5.06% of the airtime. A blockage costs 4 slots if the first fallback works, and about 31 if it takes a search, as roughly half do. The link's own work takes about 5 ns a slot, and that hour's log had about 7,000 entries. Idle slots between probes need entries of their own, so a link that's mostly idle logs two entries for each probe.
+
+## What's proved
+These hold whatever the radio answers, provided that it doesn't call the Radio port itself.
+- While the link is up, a probe comes only after `probe_period - 1` frames have been sent since the last probe. So in any n steps, at most n / `probe_period` are such probes, rounded up. Only a run of lost frames takes the link down.
+- After a blockage, the fallbacks are probed one by one, strongest first by their remembered strength, until one is usable. No search begins while one is left.
+- Each step calls the radio once, and is reported as carried just when your frame was sent, wasn't empty, and was acknowledged.
+- The log gives every step the outcome that it returned, and every skipped slot `skipped`. Later slots never change earlier ones.
+- A trial is never called clean if the log doesn't cover it, or if it has more lost, fallback, search or skipped slots in a row than `longest`.
+
+## What's only tested
+- That the search finds a good pair (against trying all 1,024), that tracking keeps up with a turning head, and that the fallbacks are worth having.
+- That all probing together, with the link up or down, stays near 5% on simulated walks.
+- The log's `count`, a trial's `total` tolerance, that a probe beside lost slots lengthens an interruption, and that a clean trial is kept.
+- The simulation. It's flat, with one bounce off each wall, and hasn't been compared with a real room.
+
+Indexes and arithmetic are checked at run time wherever the compiler doesn't show them to be safe.
