@@ -42,7 +42,11 @@ pub fn Fallbacks.forget(edit self, pair: Pair) {
 }
 
 pub fn Fallbacks.forget_near(edit self, pair: Pair) {
-  while @paths().find_where(kept => kept.pair.arrives_near(pair)) is some(at) { @remove(at) }
+  while @paths().find_where(kept => kept.pair.arrives_near(pair)) is some(at) {
+    decreases @size
+
+    @remove(at)
+  }
 }
 
 pub fn Fallbacks.take_strongest(edit self) -> Path? {
