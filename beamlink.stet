@@ -79,8 +79,19 @@ pub type Link {
   claim 0 <= @sends_due < @options.probe_period
   claim 0 <= @misses < @options.miss_limit
 
+  // Only a step can use the radio, or change anything but the log. So no other call, even one
+  // that's added later, takes the link down, forgets a fallback or earns a probe.
+  claim every pub method except [step] {
+    identical(self, Link { ..old self, log: @log })
+      and Radio.probe never called
+      and Radio.send never called
+  }
+
 // A new link is down, and starts with a full search at slot 0.
 pub fn Link.new(options: Options = Options {}) -> Link {
+  claim result.options == options and result.path is none and result.fallbacks().is_empty()
+  claim result.misses == 0 and result.log.start == 0 and result.log.end == 0
+
   Link {
     options,
     path: none,

@@ -158,3 +158,34 @@ test "a turn of the head moves the fallbacks along with the pair in use" {
   while link.path == direct { _ = run(edit link, edit radio, 1) }
   expect link.fallbacks() == [turned[2], turned[3], turned[0]]
 }
+
+test "a pause of any length keeps the link up, earns no probe and forgets no fallback" {
+  var (link, radio) = settled()
+  link.skip(each(0, 1, 101, u32.max_value()))
+  expect run(edit link, edit radio, 20) == times(19, :carried) + [:upkeep]
+
+  radio.paths = [weak_wall]
+  expect run(edit link, edit radio, 7) == times(3, :lost) + times(3, :fallback) + [:carried]
+}
+
+test "in the middle of a blockage, a pause or a new log doesn't make the link lose its place" {
+  var (link, radio) = settled()
+  radio.paths = [weak_wall]
+  var outcomes = List<Outcome>()
+  for _ in 0..7 {
+    link.skip(1000)
+    _ = link.take_log()
+    outcomes.append(run(edit link, edit radio, 1))
+  }
+
+  expect outcomes == times(3, :lost) + times(3, :fallback) + [:carried]
+}
+
+test "a healthy link's new log still needs only one entry" {
+  period = each(2, 7, 20)
+  var (link, radio) = connected([direct], Options { probe_period: period })
+  _ = link.take_log()
+  _ = run(edit link, edit radio, 10 * period)
+  expect link.log.gaps
+    == [Gap { first: 27 + period, last: 27 + 10 * period, stride: period, outcome: :upkeep }]
+}
