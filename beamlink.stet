@@ -146,6 +146,23 @@ pub fn Link.step(edit self, frame: [u8]) -> Outcome uses Radio {
       0
     }
 
+  // A frame goes out on the path in use. Any acknowledgment, even of an empty frame, gives that
+  // path its strength, which is what tracking compares a neighbor with.
+  claim before Radio.send(pair, _) { old @path is some(path) and pair == path.pair }
+  claim every Radio.send(pair, _) returned reading {
+    if reading is some(strength) {
+      @path == Path { pair, strength }
+    } else {
+      @path == old @path or @path is none
+    }
+  }
+
+  // The link comes up only on a usable path, and then leaves it only for a clearly stronger one.
+  claim if not old @is_up() and @path is some(path) { path.strength >= @options.usable }
+  claim if result == :upkeep and old @path is some(from) and @path is some(to) {
+    to == from or to.strength > from.strength + @options.switch_margin
+  }
+
   // A blockage loses no fallback. They're then tried from the front, before any search.
   claim if Radio.send called { @fallbacks() == (old self).fallbacks() }
   claim (result == :search) == (not old @is_up() and (old self).fallbacks().is_empty())
@@ -156,7 +173,13 @@ pub fn Link.step(edit self, frame: [u8]) -> Outcome uses Radio {
   }
 
   claim if result == :fallback {
-    @is_up() == any Radio.probe(_) returned some(strength) { strength >= @options.usable }
+    every Radio.probe(pair) returned reading {
+      if reading is some(strength) and strength >= @options.usable {
+        @path == Path { pair, strength }
+      } else {
+        @path is none
+      }
+    }
   }
 
   // The log gains this slot, and its other slots stay as they were.
@@ -231,6 +254,8 @@ fn Link.recover(edit self) -> Outcome {
 }
 
 fn Link.connect(edit self, path: Path) {
+  claim @path == if path.strength >= @options.usable { some(path) } else { old @path }
+
   if path.strength >= @options.usable { @path = path }
 }
 
@@ -248,6 +273,16 @@ fn Link.keep_up(edit self, current: Path) -> Outcome {
 }
 
 fn Link.track(edit self, current: Path, nudge: Nudge) {
+  // The link moves just when the neighbor is stronger by more than the margin.
+  claim Radio.probe(current.pair.nudged(nudge)) called
+  claim every Radio.probe(probed) returned reading {
+    if reading is some(strength) and strength > current.strength + @options.switch_margin {
+      @path == Path { pair: probed, strength }
+    } else {
+      @path == old @path and @fallbacks() == (old self).fallbacks()
+    }
+  }
+
   pair = current.pair.nudged(nudge)
   neighbor = Path { pair, strength: @probe(pair) else return }
   if not @options.prefers(neighbor, current) { return }
@@ -272,6 +307,9 @@ fn Link.survey(edit self, current: Path) {
 
 // Takes in a new measurement of a narrow pair, which may be swapped in or kept as a fallback.
 fn Link.consider(edit self, current: Path, found: Path) {
+  spec is_better = found.strength > current.strength + (old self).options.switch_margin
+  claim @path == if is_better { some(found) } else { old @path }
+
   @spares.forget(found.pair)
   if @options.prefers(found, current) { @switch(current, found) } else { @keep(current, found) }
 }

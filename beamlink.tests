@@ -80,6 +80,51 @@ test "a neighbor that's within the margin is left alone" {
   expect link.path == path_at(0, 31, 30)
 }
 
+test "the link moves just when a path is stronger by more than the caller's margin" {
+  margin = u8(each(0, 1, 5, 60))
+  lead = Int(margin) + each(0, 1)
+
+  // One is a neighbor, and the other takes a search.
+  other = each(path_at(0, 0, i8(30 + lead)), path_at(20, 12, i8(30 + lead)))
+  var (link, radio) = connected([path_at(0, 31, 30)], Options { switch_margin: margin })
+  radio.paths.push(other)
+  _ = run(edit link, edit radio, 4000)
+  expect link.path == if lead > margin { other } else { path_at(0, 31, 30) }
+}
+
+test "the widest margin holds against the widest difference in strength" {
+  margin = u8(each(254, 255))
+  options = Options { usable: -128, switch_margin: margin }
+  var (link, radio) = connected([path_at(0, 31, -128)], options)
+  radio.paths.push(path_at(0, 0, 127))
+  _ = run(edit link, edit radio, 20)
+  expect link.path == if margin == 254 { path_at(0, 0, 127) } else { path_at(0, 31, -128) }
+}
+
+test "a link compares a neighbor with its latest reading, even when it's idle" {
+  frame = each("", "frame")
+
+  // The neighbor is weaker than the first reading, and stronger than the latest.
+  var (link, radio) = connected([path_at(0, 31, 30)])
+  radio.paths = [path_at(0, 31, 12), path_at(0, 0, 20)]
+  _ = run(edit link, edit radio, 20, frame)
+  expect link.path == path_at(0, 0, 20)
+
+  // Now it's the other way around.
+  radio.paths = [path_at(0, 31, 30), path_at(0, 0, 40)]
+  for _ in 0..16 * 20 {
+    _ = run(edit link, edit radio, 1, frame)
+    expect link.path == path_at(0, 0, 40)
+  }
+}
+
+test "a search accepts a path just when it reaches the caller's `usable`" {
+  usable = i8(each(-20, 0, 25))
+  var link = Link(Options { usable }), radio = IdealRadio { paths: [path_at(3, 20, usable - 1)] }
+  expect run(edit link, edit radio, 100) == times(100, :search)
+  _ = connected([path_at(3, 20, usable)], Options { usable })
+}
+
 const direct = path_at(0, 0, 36)
 const strong_wall = path_at(9, 26, 22)
 const middle_wall = path_at(27, 9, 18)
@@ -105,6 +150,13 @@ test "a blockage costs four slots if the strongest fallback works" {
   expect run(edit link, edit radio, 5) == times(3, :lost) + [:fallback, :carried]
   expect link.path == strong_wall
   expect link.fallbacks() == [middle_wall, weak_wall]
+}
+
+test "a fallback that's taken up has the strength that was just measured" {
+  var (link, radio) = settled()
+  radio.paths = [Path { ..strong_wall, strength: 8 }]
+  _ = run(edit link, edit radio, 4)
+  expect link.path == Path { ..strong_wall, strength: 8 }
 }
 
 test "a fallback that's silent or too weak is passed over" {

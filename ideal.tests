@@ -29,10 +29,15 @@ pub fn path_at(base: u8, headset: u8, strength: Strength) -> Path {
   Path { pair: Pair { base, headset }, strength }
 }
 
-pub fn run(edit link: Link, edit radio: IdealRadio, slots: Size) -> List<Outcome> {
+pub fn run(
+  edit link: Link,
+  edit radio: IdealRadio,
+  slots: Size,
+  frame: Str = "frame",
+) -> List<Outcome> {
   var outcomes = List<Outcome>()
   with Radio = edit radio {
-    for _ in 0..slots { outcomes.push(link.step("frame")) }
+    for _ in 0..slots { outcomes.push(link.step(frame)) }
   }
 
   outcomes
