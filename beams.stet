@@ -58,12 +58,18 @@ pub fn Pair.quarter(self, index: Int) -> Pair {
 }
 
 pub fn Pair.nudged(self, nudge: Nudge) -> Pair {
+  claim result.base == (@base + nudge.base).floor_mod(direction_count)
+  claim result.headset == (@headset + nudge.headset).floor_mod(direction_count)
+  claim result.width == @width
+
   Pair { ..self, base: turned(@base, nudge.base), headset: turned(@headset, nudge.headset) }
 }
 
 // Whether two narrow pairs reach the headset from within two directions of each other. If so, they
 // are either one path, or two that the same arm would block, so neither can back up the other.
 pub fn Pair.arrives_near(self, other: Pair) -> Bool {
+  claim result == ((Int(@headset) - other.headset) is -31 | -30 | -2..=2 | 30 | 31)
+
   apart = (Int(@headset) - other.headset).abs()
   min(apart, direction_count - apart) <= 2
 }

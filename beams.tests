@@ -25,3 +25,12 @@ test "a nudge wraps around the circle" {
   expect pair.nudged(:base_left) == Pair { base: 1, headset: 31 }
   expect pair.nudged(:base_right) == Pair { base: 31, headset: 31 }
 }
+
+test "two pairs arrive near each other if they're within two directions at the headset" {
+  for headset in 0..32 {
+    for steps in -16..16 {
+      other = Pair { base: 20, headset: u8((headset + steps).floor_mod(32)) }
+      expect Pair { base: 0, headset: u8(headset) }.arrives_near(other) == (steps.abs() <= 2)
+    }
+  }
+}

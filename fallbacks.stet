@@ -18,13 +18,35 @@ pub type Fallbacks { items: [Path; capacity], size: Size, checks: CheckCount }
     every i in 0..j { @items[i].strength >= @items[j].strength }
   }
 
+  // No two arrive from about the same direction, where one arm would block both.
+  claim every j in 0..@size {
+    every i in 0..j { not @items[i].pair.arrives_near(@items[j].pair) }
+  }
+
 pub fn Fallbacks.new() -> Fallbacks { Fallbacks { items: [unused; capacity], size: 0, checks: 0 } }
 
-pub fn Fallbacks.paths(self) -> [Path] { @items[..@size] }
+pub fn Fallbacks.paths(self) -> [Path] {
+  claim result.size == @size and every i in 0..@size { result[i] == @items[i] }
 
-// Keeps a path, unless a fallback that's at least as strong arrives from about the same direction,
-// or there's no room because all are at least as strong.
+  @items[..@size]
+}
+
+// Whether a fallback that's at least as strong as this path arrives from about the same direction,
+// which may be the path itself, or there's no room because all four are at least as strong.
+pub spec fn makes_needless(spares: [Path], path: Path) -> Bool {
+  spares.any(spare => spare.pair.arrives_near(path.pair) and spare.strength >= path.strength)
+    or (spares.size == 4 and spares.all(spare => spare.strength >= path.strength))
+}
+
+// Keeps a path, unless the fallbacks make it needless.
 pub fn Fallbacks.remember(edit self, path: Path) {
+  spec before = (old self).paths()
+  claim if makes_needless(before, path) { @paths() == before } else { @paths().has(path) }
+
+  // It invents no fallback, and drops one only for others that are at least as good.
+  claim every kept in @paths() { kept == path or before.has(kept) }
+  claim every earlier in before { makes_needless(@paths(), earlier) }
+
   if @paths().any(kept => kept.pair.arrives_near(path.pair) and kept.strength >= path.strength) {
     return
   }
@@ -32,17 +54,36 @@ pub fn Fallbacks.remember(edit self, path: Path) {
   @forget_near(path.pair)
   at = @paths().find_where(kept => kept.strength < path.strength) else @size
   if at == capacity { return }
+  spec rest = @paths()
   @size = min(@size + 1, capacity)
   for i in reverse at + 1..@size { @items[i] = @items[i - 1] }
   @items[at] = path
+
+  prove every i in 0..min(rest.size, 3) {
+    @paths()[if i < at { i } else { i + 1 }] == rest[i]
+  }
+
+  prove if rest.size == 4 { makes_needless(@paths(), rest[3]) }
+  prove every earlier in rest { makes_needless(@paths(), earlier) }
 }
 
 pub fn Fallbacks.forget(edit self, pair: Pair) {
+  claim every kept in @paths() { (old self).paths().has(kept) and kept.pair != pair }
+  claim every earlier in (old self).paths() { earlier.pair == pair or @paths().has(earlier) }
+
   if @paths().find_where(kept => kept.pair == pair) is some(at) { @remove(at) }
 }
 
 pub fn Fallbacks.forget_near(edit self, pair: Pair) {
+  spec before = (old self).paths()
+  claim every kept in @paths() { before.has(kept) and not kept.pair.arrives_near(pair) }
+  claim every earlier in before { earlier.pair.arrives_near(pair) or @paths().has(earlier) }
+  claim if not before.any(earlier => earlier.pair.arrives_near(pair)) { identical(self, old self) }
+
   while @paths().find_where(kept => kept.pair.arrives_near(pair)) is some(at) {
+    invariant every kept in @paths() { before.has(kept) }
+    invariant every earlier in before { earlier.pair.arrives_near(pair) or @paths().has(earlier) }
+    invariant identical(self, old self) or before.any(earlier => earlier.pair.arrives_near(pair))
     decreases @size
 
     @remove(at)
@@ -61,6 +102,8 @@ pub fn Fallbacks.take_strongest(edit self) -> Path? {
 // Goes through the fallbacks in turn, returning each one's four neighbors and then its own pair. So
 // one that has drifted is followed before it can be found too weak and dropped.
 pub fn Fallbacks.next_to_check(edit self) -> Pair? {
+  claim @paths() == (old self).paths()
+
   if @size == 0 { return none }
   pair = @items[Int(@checks) / 5 % @size].pair
   nudge = Nudge.all.get(@checks % 5)
@@ -69,11 +112,17 @@ pub fn Fallbacks.next_to_check(edit self) -> Pair? {
 }
 
 pub fn Fallbacks.nudge_all(edit self, nudge: Nudge) {
+  claim @size == old @size
+  claim every i, was in (old self).paths() {
+    @paths()[i] == Path { ..was, pair: was.pair.nudged(nudge) }
+  }
+
   for i in 0..@size { @items[i].pair = @items[i].pair.nudged(nudge) }
 }
 
 fn Fallbacks.remove(edit self, at: Size) {
   require at < @size
+  claim @paths() == (old self).paths().without(at)
 
   for i in at + 1..@size { @items[i - 1] = @items[i] }
   @size -= 1
