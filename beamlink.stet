@@ -6,7 +6,7 @@
 pub module
 
 import ./beams
-import ./fallbacks { Fallbacks }
+import ./fallbacks { Fallbacks, makes_needless }
 import ./search { Search }
 import ./slot_log
 
@@ -79,6 +79,17 @@ pub type Link {
   claim 0 <= @sends_due < @options.probe_period
   claim 0 <= @misses < @options.miss_limit
 
+  // Frames only ever go out on narrow beams, and every fallback was usable when it was measured.
+  claim if @path is some(path) { path.pair.width == :narrow }
+  claim every spare in @spares.paths() {
+    spare.pair.width == :narrow and spare.strength >= @options.usable
+  }
+
+  // This isn't a claim on the type, since it's false for a moment while the link follows a turn.
+  claim every pub method {
+    if (old self).has_fallbacks_apart() { @has_fallbacks_apart() }
+  }
+
   // Only a step can use the radio, or change anything but the log. So no other call, even one
   // that's added later, takes the link down, forgets a fallback or earns a probe.
   claim every pub method except [step] {
@@ -91,6 +102,7 @@ pub type Link {
 pub fn Link.new(options: Options = Options {}) -> Link {
   claim result.options == options and result.path is none and result.fallbacks().is_empty()
   claim result.misses == 0 and result.log.start == 0 and result.log.end == 0
+  claim result.has_fallbacks_apart()
 
   Link {
     options,
@@ -113,6 +125,29 @@ pub fn Link.fallbacks(self) -> [Path] {
   }
 
   @spares.paths()
+}
+
+// Whether no fallback arrives beside the path in use, where the same arm would block it.
+pub spec fn Link.has_fallbacks_apart(self) -> Bool {
+  if @path is some(path) {
+    every spare in @fallbacks() { not spare.pair.arrives_near(path.pair) }
+  } else {
+    true
+  }
+}
+
+// Whether the link has done right by a path that it knows of and isn't using. It has to be a
+// fallback, unless it's too weak, it arrives beside the one in use, or the others make it needless.
+pub spec fn Link.accounts_for(self, other: Path) -> Bool {
+  other.strength < @options.usable
+    or (@path is some(path) and other.pair.arrives_near(path.pair))
+    or makes_needless(@fallbacks(), other)
+}
+
+pub spec fn Link.accounts_for_all_but_one(self, others: [Path]) -> Bool {
+  every a in others {
+    every b in others { a.pair == b.pair or @accounts_for(a) or @accounts_for(b) }
+  }
 }
 
 // Runs one slot, with exactly one call to the radio. The frame has arrived if this returns
@@ -182,6 +217,11 @@ pub fn Link.step(edit self, frame: [u8]) -> Outcome uses Radio {
     }
   }
 
+  // A routine probe that leaves the path alone gives up on one fallback at most.
+  claim if result == :upkeep and @path == old @path {
+    @accounts_for_all_but_one((old self).fallbacks())
+  }
+
   // The log gains this slot, and its other slots stay as they were.
   claim @log.start == old @log.start and @log.end == old @log.end + 1
   claim every slot: Int {
@@ -223,7 +263,7 @@ pub fn Link.take_log(edit self) -> SlotLog {
 }
 
 fn Link.send(edit self, pair: Pair, frame: [u8]) -> Outcome {
-  proved require @sends_due > 0
+  proved require @sends_due > 0 and pair.width == :narrow
 
   @sends_due -= 1
   if Radio.send(pair, frame) is some(strength) {
@@ -254,6 +294,7 @@ fn Link.recover(edit self) -> Outcome {
 }
 
 fn Link.connect(edit self, path: Path) {
+  proved require path.pair.width == :narrow
   claim @path == if path.strength >= @options.usable { some(path) } else { old @path }
 
   if path.strength >= @options.usable { @path = path }
@@ -261,6 +302,11 @@ fn Link.connect(edit self, path: Path) {
 
 // Spends a slot of the budget.
 fn Link.keep_up(edit self, current: Path) -> Outcome {
+  proved require @path == current
+  claim result == :upkeep and @is_up()
+  claim if @path == current { @accounts_for_all_but_one((old self).fallbacks()) }
+  claim if (old self).has_fallbacks_apart() { @has_fallbacks_apart() }
+
   chore = chore_for(@turn)
   @turn = (@turn + 1) % 16
   match chore {
@@ -273,6 +319,8 @@ fn Link.keep_up(edit self, current: Path) -> Outcome {
 }
 
 fn Link.track(edit self, current: Path, nudge: Nudge) {
+  proved require @path == current
+
   // The link moves just when the neighbor is stronger by more than the margin.
   claim Radio.probe(current.pair.nudged(nudge)) called
   claim every Radio.probe(probed) returned reading {
@@ -280,6 +328,15 @@ fn Link.track(edit self, current: Path, nudge: Nudge) {
       @path == Path { pair: probed, strength }
     } else {
       @path == old @path and @fallbacks() == (old self).fallbacks()
+    }
+  }
+
+  // The fallbacks turn with the headset, and stay where they are after a move at the base.
+  claim if @path != current {
+    every spare in (old self).fallbacks() {
+      @accounts_for(
+        if nudge.headset == 0 { spare } else { Path { ..spare, pair: spare.pair.nudged(nudge) } }
+      )
     }
   }
 
@@ -293,6 +350,14 @@ fn Link.track(edit self, current: Path, nudge: Nudge) {
 }
 
 fn Link.refresh(edit self, current: Path) {
+  proved require @path == current
+  claim @accounts_for_all_but_one((old self).fallbacks())
+
+  // A fallback is only given up on if it was the one that was probed.
+  claim every spare in (old self).fallbacks() {
+    Radio.probe(spare.pair) called or @accounts_for(spare)
+  }
+
   pair = @spares.next_to_check() else return @survey(current)
   if @probe(pair) is some(strength) {
     @consider(current, Path { pair, strength })
@@ -302,25 +367,40 @@ fn Link.refresh(edit self, current: Path) {
 }
 
 fn Link.survey(edit self, current: Path) {
+  proved require @path == current
+  claim @accounts_for_all_but_one((old self).fallbacks())
+
   if @advance_search() is some(found) { @consider(current, found) }
 }
 
 // Takes in a new measurement of a narrow pair, which may be swapped in or kept as a fallback.
 fn Link.consider(edit self, current: Path, found: Path) {
+  proved require @path == current and found.pair.width == :narrow
+  claim if (old self).has_fallbacks_apart() { @has_fallbacks_apart() }
+
   spec is_better = found.strength > current.strength + (old self).options.switch_margin
-  claim @path == if is_better { some(found) } else { old @path }
+  claim @path == if is_better { found } else { current }
+
+  // Whichever of the two isn't used is kept in reserve, and no other fallback is lost for nothing.
+  claim @accounts_for(if is_better { current } else { found })
+  claim every spare in (old self).fallbacks() { spare.pair == found.pair or @accounts_for(spare) }
 
   @spares.forget(found.pair)
   if @options.prefers(found, current) { @switch(current, found) } else { @keep(current, found) }
 }
 
 fn Link.switch(edit self, from: Path, to: Path) {
+  proved require from.pair.width == :narrow and to.pair.width == :narrow
+  claim @has_fallbacks_apart()
+
   @path = to
   @spares.forget_near(to.pair)
   @keep(to, from)
 }
 
 fn Link.keep(edit self, current: Path, spare: Path) {
+  proved require spare.pair.width == :narrow
+
   if spare.strength >= @options.usable and not spare.pair.arrives_near(current.pair) {
     @spares.remember(spare)
   }

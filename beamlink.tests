@@ -190,6 +190,24 @@ test "a path that arrives beside the one in use isn't a fallback" {
   expect link.fallbacks() == [path_at(16, 3, 15)]
 }
 
+test "a reflection is kept just when it reaches the caller's `usable`" {
+  usable = i8(each(-20, 0, 8, 25))
+  enough = Path { ..strong_wall, strength: usable }
+  too_weak = Path { ..middle_wall, strength: usable - 1 }
+  var (link, radio) = connected([direct, enough, too_weak], Options { usable })
+  _ = run(edit link, edit radio, 4000)
+  expect link.fallbacks() == [enough]
+}
+
+test "the path that the link leaves is a fallback at once, and one beside the new path isn't" {
+  var (link, radio) = settled()
+  beside_wall = path_at(20, 25, 50)
+  radio.paths.push(beside_wall)
+  while link.path == direct and link.log.end < 10_000 { _ = run(edit link, edit radio, 1) }
+  expect link.path == beside_wall
+  expect link.fallbacks() == [direct, middle_wall, weak_wall]
+}
+
 test "a fallback is followed as it drifts, reordered as it fades, and dropped when it's gone" {
   var (link, radio) = settled()
   drifted = path_at(10, 26, 23)
@@ -240,4 +258,13 @@ test "a healthy link's new log still needs only one entry" {
   _ = run(edit link, edit radio, 10 * period)
   expect link.log.gaps
     == [Gap { first: 27 + period, last: 27 + 10 * period, stride: period, outcome: :upkeep }]
+}
+
+test "a move at the base leaves the fallbacks where they are" {
+  var (link, radio) = settled()
+  moved = path_at(each(1, 31), 0, 40)
+  radio.paths.push(moved)
+  while link.path == direct and link.log.end < 10_000 { _ = run(edit link, edit radio, 1) }
+  expect link.path == moved
+  expect link.fallbacks() == [strong_wall, middle_wall, weak_wall]
 }

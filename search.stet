@@ -32,6 +32,8 @@ pub fn Search.next_pair(self) -> Pair {
 
 // Takes the reading for `next_pair`. Returns a narrow pair whenever it has arrived at one.
 pub fn Search.record(edit self, reading: Strength?) -> Path? {
+  claim if result is some(path) { path.pair.width == :narrow }
+
   match @stage {
     :sweeping(index) => {
       @leads[index] = reading
