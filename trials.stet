@@ -31,7 +31,7 @@ table interrupts(outcome: Outcome) -> Bool {
 pub fn interruptions(log: SlotLog, trial: Span) -> List<Span> fails NotLogged {
   claim succeeds == (log.start <= trial.start <= trial.end <= log.end)
   claim if succeeds {
-    are_apart(result) and every span in result { trial.start <= span.start <= span.end }
+    are_apart(result) and every span in result { is_interruption(log, trial, span) }
   }
 
   claim if succeeds {
@@ -44,7 +44,7 @@ pub fn interruptions(log: SlotLog, trial: Span) -> List<Span> fails NotLogged {
 
   var found = List<Span>()
   for at in log.gaps.partition_point(gap => gap.last < trial.start)..log.gaps.size {
-    invariant every span in found { trial.start <= span.start <= span.end <= trial.end }
+    invariant are_apart(found) and every span in found { is_interruption(log, trial, span) }
     invariant if log.gaps.get(at) is some(next) {
       next.last >= trial.start and every span in found { span.start <= next.first }
     }
@@ -63,8 +63,23 @@ pub fn interruptions(log: SlotLog, trial: Span) -> List<Span> fails NotLogged {
     if not interrupts(gap.outcome) { continue }
 
     // The wearer can't tell a probe from the lost slots beside it, so it makes the run longer.
-    while start > trial.start and log.outcome_at(start - 1) == :upkeep { start -= 1 }
-    while end < trial.end and log.outcome_at(end) == :upkeep { end += 1 }
+    spec first = start
+    spec past = end
+    prove every slot in first..past { gap.covers(slot) and is_interrupted(log, slot) }
+    while start > trial.start and log.outcome_at(start - 1) == :upkeep {
+      invariant every slot in start..first { log.lists(slot, :upkeep) }
+
+      start -= 1
+    }
+
+    while end < trial.end and log.outcome_at(end) == :upkeep {
+      invariant every slot in past..end { log.lists(slot, :upkeep) }
+
+      end += 1
+    }
+
+    prove is_interrupted(log, first)
+    prove is_interruption(log, trial, Span { start, end })
     if edit found.last() is some(latest) and latest.end >= start {
       latest.end = max(latest.end, end)
     } else {
@@ -100,6 +115,18 @@ spec fn is_interrupted(log: SlotLog, slot: Int) -> Bool {
   any gap in log.gaps {
     gap.covers(slot) and gap.outcome is :lost | :fallback | :search | :skipped
   }
+}
+
+// Whether a span of the trial has an interrupted slot, has nothing else but upkeep, and takes in
+// all the upkeep beside it.
+spec fn is_interruption(log: SlotLog, trial: Span, span: Span) -> Bool {
+  trial.start <= span.start < span.end <= trial.end
+    and (any slot in span.start..span.end { is_interrupted(log, slot) })
+    and (every slot in span.start..span.end {
+      is_interrupted(log, slot) or log.lists(slot, :upkeep)
+    })
+    and (span.start == trial.start or not log.lists(span.start - 1, :upkeep))
+    and (span.end == trial.end or not log.lists(span.end, :upkeep))
 }
 
 spec fn is_within(spans: [Span], slot: Int) -> Bool {
