@@ -101,7 +101,24 @@ pub fn is_spoiled(log: SlotLog, trial: Span, tolerance: Tolerance) -> Bool fails
     }
   }
 
+  // Nor is one with too many of them in all, however they're spread.
+  claim if succeeds and not result {
+    count_interrupted(log, trial.start, trial.end) <= tolerance.total
+  }
+
+  // A trial is only ever excluded for its interruptions, so one that had none is always kept.
+  claim if succeeds and result {
+    any slot in trial.start..trial.end { is_interrupted(log, slot) }
+  }
+
+  claim if succeeds {
+    result
+      == (interruptions(log, trial).any(span => span.end - span.start > tolerance.longest)
+        or interruptions(log, trial).sum(span => span.end - span.start) > tolerance.total)
+  }
+
   spans = interruptions(log, trial)
+  proof spans_bound_the_count(log, spans, trial.start, trial.end)
 
   // Spans never touch, so a run of interrupted slots can't be shared between two of them.
   prove every span in spans { not is_within(spans, span.end) }
@@ -115,6 +132,10 @@ spec fn is_interrupted(log: SlotLog, slot: Int) -> Bool {
   any gap in log.gaps {
     gap.covers(slot) and gap.outcome is :lost | :fallback | :search | :skipped
   }
+}
+
+spec fn count_interrupted(log: SlotLog, start: Int, end: Int) -> Int {
+  range_list(start, end).count(slot => is_interrupted(log, slot))
 }
 
 // Whether a span of the trial has an interrupted slot, has nothing else but upkeep, and takes in
@@ -136,5 +157,26 @@ spec fn is_within(spans: [Span], slot: Int) -> Bool {
 spec fn are_apart(spans: [Span]) -> Bool {
   every j in 0..spans.size {
     every i in 0..j { spans[i].end < spans[j].start }
+  }
+}
+
+// Spans that take in every interrupted slot add up to at least the number of those slots.
+proof fn spans_bound_the_count(log: SlotLog, spans: [Span], start: Int, end: Int) {
+  require start <= end and are_apart(spans)
+  require every span in spans { start <= span.start <= span.end <= end }
+  require every slot in start..end {
+    if is_interrupted(log, slot) { is_within(spans, slot) }
+  }
+
+  decreases spans.size
+  claim count_interrupted(log, start, end) <= spans.sum(span => span.end - span.start)
+
+  if spans.last() is some(last) {
+    spans_bound_the_count(log, spans[..spans.size - 1], start, last.start)
+    range_list_join(start, last.start, end)
+    range_list_join(last.start, last.end, end)
+    prove count_interrupted(log, last.start, last.end) <= last.end - last.start
+    prove every slot in last.end..end { not is_interrupted(log, slot) }
+    prove count_interrupted(log, last.end, end) == 0
   }
 }

@@ -22,6 +22,28 @@ test "interruptions agree with a look at every slot" (entries: List<Entry>, from
   }
 }
 
+test "a trial is spoiled just when it's one slot or more past either tolerance" (
+  entries: List<Entry>,
+) {
+  (log, slots) = log_and_list(0, entries)
+  whole = Span { start: 0, end: log.end }
+  lengths = runs_in(slots, whole).map(run => run.end - run.start)
+  exact = Tolerance { longest: lengths.max() else 0, total: lengths.sum() }
+  expect not is_spoiled(log, whole, exact)
+  if not lengths.is_empty() {
+    expect is_spoiled(log, whole, Tolerance { ..exact, longest: exact.longest - 1 })
+    expect is_spoiled(log, whole, Tolerance { ..exact, total: exact.total - 1 })
+  }
+}
+
+test "a thousand single lost frames all count toward the total" {
+  entries = List.filled_by(2000, at => Entry.slots(if at % 2 == 0 { :lost } else { :idle }, 1))
+  (log, _) = log_and_list(0, entries)
+  whole = Span { start: 0, end: 2000 }
+  expect not is_spoiled(log, whole, Tolerance { longest: 1, total: 1000 })
+  expect is_spoiled(log, whole, Tolerance { longest: 1, total: 999 })
+}
+
 // Upkeep is at 0, 3, 6 and 9. Then come 10 and 11 carried, 12 and 13 lost, 14 upkeep, 15 and 16
 // search, 17 upkeep, 18 and 19 carried, and 20 lost.
 fn sample() -> SlotLog {
