@@ -109,8 +109,58 @@ pub fn SlotLog.outcome_at(self, slot: Int) -> Outcome? {
 
 // The number of slots that had this outcome.
 pub fn SlotLog.count(self, outcome: Outcome) -> Int {
+  claim result == range_list(@start, @end).count(slot => if outcome == :carried {
+    not @gaps.any(gap => gap.covers(slot))
+  } else {
+    @lists(slot, outcome)
+  })
+
+  proof sizes_add_up(@gaps, @start, @end, gap => true)
+  proof sizes_add_up(@gaps, @start, @end, gap => gap.outcome == outcome)
   if outcome == :carried { return @end - @start - @gaps.sum(gap => gap.size()) }
   @gaps.sum(gap => if gap.outcome == outcome { gap.size() } else { 0 })
 }
 
 fn Gap.size(self) -> Int { (@last - @first) / @stride + 1 }
+
+// Gaps don't overlap, so the sizes of any that are chosen add up to the slots that they cover.
+proof fn sizes_add_up(gaps: [Gap], start: Int, end: Int, is_chosen: fn(Gap) -> Bool) {
+  require start <= end and every gap in gaps { start <= gap.first and gap.last < end }
+  require every j in 0..gaps.size {
+    every i in 0..j { gaps[i].last < gaps[j].first }
+  }
+
+  decreases gaps.size
+  claim count_covered(gaps, start, end, is_chosen)
+    == gaps.sum(gap => if is_chosen(gap) { (gap.last - gap.first) / gap.stride + 1 } else { 0 })
+
+  if gaps.last() is some(last) {
+    earlier = gaps[..gaps.size - 1]
+    sizes_add_up(earlier, start, last.first, is_chosen)
+    range_list_join(start, last.first, end)
+    range_list_join(last.first, last.last + 1, end)
+    count_strides(last, last.last)
+    prove count_covered(gaps, start, last.first, is_chosen)
+      == count_covered(earlier, start, last.first, is_chosen)
+    prove count_covered(gaps, last.last + 1, end, is_chosen) == 0
+    prove count_covered(gaps, last.first, last.last + 1, is_chosen)
+      == if is_chosen(last) {
+        range_list(last.first, last.last + 1).count(slot => last.covers(slot))
+      } else {
+        0
+      }
+  }
+}
+
+spec fn count_covered(gaps: [Gap], start: Int, end: Int, is_chosen: fn(Gap) -> Bool) -> Int {
+  range_list(start, end).count(slot => gaps.any(gap => gap.covers(slot) and is_chosen(gap)))
+}
+
+proof fn count_strides(gap: Gap, through: Int) {
+  require gap.first <= through <= gap.last
+  decreases through - gap.first
+  claim range_list(gap.first, through + 1).count(slot => gap.covers(slot))
+    == (through - gap.first) / gap.stride + 1
+
+  if through > gap.first { count_strides(gap, through - 1) }
+}
