@@ -5,6 +5,9 @@
 
 pub module
 
+// A panic would end a session, so no answer from the radio and no option may cause one.
+must only panic explicitly
+
 import ./beams
 import ./fallbacks { Fallbacks, makes_needless }
 import ./search { Search }
@@ -155,6 +158,7 @@ pub spec fn Link.accounts_for_all_but_one(self, others: [Path]) -> Bool {
 // which lets the link go on watching its beams.
 pub fn Link.step(edit self, frame: [u8]) -> Outcome uses Radio {
   claim Radio.probe.calls.size + Radio.send.calls.size == 1
+  claim terminates
 
   // A frame is reported as carried just when that frame was sent and acknowledged.
   claim before Radio.send(_, sent) { sent == frame }

@@ -79,7 +79,7 @@ pub fn record_skipped(edit log: SlotLog, count: u32) {
 
   if count == 0 { return }
   first = log.end
-  log.end += count
+  log.end = first.checked_add(count) else panic("slot numbers last for millions of years")
   add(edit log.gaps, Gap { first, last: log.end - 1, stride: 1, outcome: :skipped })
 }
 
@@ -115,13 +115,30 @@ pub fn SlotLog.count(self, outcome: Outcome) -> Int {
     @lists(slot, outcome)
   })
 
-  proof sizes_add_up(@gaps, @start, @end, gap => true)
-  proof sizes_add_up(@gaps, @start, @end, gap => gap.outcome == outcome)
-  if outcome == :carried { return @end - @start - @gaps.sum(gap => gap.size()) }
-  @gaps.sum(gap => if gap.outcome == outcome { gap.size() } else { 0 })
+  if outcome == :carried {
+    // The slots that are in no gap are those that are left when the gaps are taken away.
+    prove range_list(@start, @end).count(slot => not @gaps.any(gap => gap.covers(slot)))
+      == @end - @start - count_covered(@gaps, @start, @end, _ => true)
+
+    return @end - @start - @slots_in_gaps(_ => true)
+  }
+
+  @slots_in_gaps(gap => gap.outcome == outcome)
 }
 
-fn Gap.size(self) -> Int { (@last - @first) / @stride + 1 }
+fn SlotLog.slots_in_gaps(self, is_chosen: pure fn(Gap) -> Bool) -> Int {
+  claim result == count_covered(@gaps, @start, @end, is_chosen)
+
+  proof sizes_add_up(@gaps, @start, @end, is_chosen)
+  @gaps.sum(gap => if is_chosen(gap) { gap.size() } else { 0 })
+}
+
+fn Gap.size(self) -> Int {
+  require @last < Int.max_value()
+  claim result >= 1
+
+  (@last - @first) / @stride + 1
+}
 
 // Gaps don't overlap, so the sizes of any that are chosen add up to the slots that they cover.
 proof fn sizes_add_up(gaps: [Gap], start: Int, end: Int, is_chosen: fn(Gap) -> Bool) {

@@ -2,6 +2,8 @@
 
 pub module
 
+must only panic explicitly
+
 import ./beamlink { Outcome, SlotLog }
 
 // The slots from `start` up to but not including `end`.
@@ -92,6 +94,7 @@ pub fn interruptions(log: SlotLog, trial: Span) -> List<Span> fails NotLogged {
 
 // Whether any one interruption, or all of them together, took more slots than the tolerance allows.
 pub fn is_spoiled(log: SlotLog, trial: Span, tolerance: Tolerance) -> Bool fails NotLogged {
+  claim terminates
   claim succeeds == (log.start <= trial.start <= trial.end <= log.end)
 
   // A trial with too many interrupted slots in a row is never called clean.
@@ -123,8 +126,8 @@ pub fn is_spoiled(log: SlotLog, trial: Span, tolerance: Tolerance) -> Bool fails
   // Spans never touch, so a run of interrupted slots can't be shared between two of them.
   prove every span in spans { not is_within(spans, span.end) }
 
-  lengths = spans.map(span => span.end - span.start)
-  lengths.any(length => length > tolerance.longest) or lengths.sum() > tolerance.total
+  spans.any(span => span.end - span.start > tolerance.longest)
+    or spans.sum(span => span.end - span.start) > tolerance.total
 }
 
 // This names the outcomes itself, so that a slip in `interrupts` fails the proof.
@@ -160,7 +163,8 @@ spec fn are_apart(spans: [Span]) -> Bool {
   }
 }
 
-// Spans that take in every interrupted slot add up to at least the number of those slots.
+// Spans that take in every interrupted slot add up to at least the number of those slots, and fit
+// in the trial.
 proof fn spans_bound_the_count(log: SlotLog, spans: [Span], start: Int, end: Int) {
   require start <= end and are_apart(spans)
   require every span in spans { start <= span.start <= span.end <= end }
@@ -169,7 +173,9 @@ proof fn spans_bound_the_count(log: SlotLog, spans: [Span], start: Int, end: Int
   }
 
   decreases spans.size
-  claim count_interrupted(log, start, end) <= spans.sum(span => span.end - span.start)
+  claim count_interrupted(log, start, end)
+    <= spans.sum(span => span.end - span.start)
+    <= end - start
 
   if spans.last() is some(last) {
     spans_bound_the_count(log, spans[..spans.size - 1], start, last.start)
