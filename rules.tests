@@ -2,6 +2,7 @@
 import random
 import ./beamlink { Link, Options, Outcome, Pair, Radio, Strength }
 import ./beams
+import ./trials { Span, Tolerance }
 
 type Call = probe(Pair) | send(Pair, Bool)
 
@@ -86,4 +87,117 @@ test "the log has exactly the slots in which no frame was acknowledged" (
     expect (slot.outcome == :carried) == (slot.call is :send(_, true))
     if slot.call is :send(pair, _) { expect pair.width == :narrow }
   }
+}
+
+// What a caller may do between two slots, or in one.
+type Habit = send | idle | skip(u16) | take_log
+
+test "pauses, new logs and empty frames never change what the link does with its beams" (
+  seed: Int,
+  period: SmallPeriod,
+  limit: SmallLimit,
+  habits: List<Habit>,
+) {
+  options = Options { probe_period: period, miss_limit: limit }
+  (steady, slots) = watch(options, seed)
+
+  var link = Link(options), radio = ErraticRadio { rng: random.new(seed) }
+  var logs = List<beamlink.SlotLog>(), outcomes = List<Outcome>(), skipped = 0
+  for at, slot in slots {
+    habit = habits.get(at % (habits.size + 1)) else :send
+    if habit is :skip(count) {
+      link.skip(count)
+      skipped += count
+    }
+
+    if habit == :take_log { logs.push(link.take_log()) }
+    outcome = with Radio = edit radio {
+      link.step(if habit == :idle { "" } else { "frame" })
+    }
+
+    expect radio.calls[at] == slot.call
+    expect outcome == if habit == :idle and slot.outcome == :carried { :idle } else { slot.outcome }
+    expect link.log.outcome_at(at + skipped) == outcome
+    outcomes.push(outcome)
+  }
+
+  expect link.path == steady.path and link.fallbacks() == steady.fallbacks()
+
+  // Between them, the logs have each slot once.
+  logs.push(link.take_log())
+  for at, log in logs {
+    expect log.start == if at == 0 { 0 } else { logs[at - 1].end }
+  }
+
+  for outcome in Outcome.all {
+    steps = outcomes.count(each => each == outcome)
+    expect logs.sum(log => log.count(outcome)) == if outcome == :skipped { skipped } else { steps }
+  }
+}
+
+type Level = i8 where 0 <= it <= 30
+
+// Reports in other units than decibels above the noise.
+type RescaledRadio { inner: ErraticRadio, scale: Int, offset: Int }
+
+fn RescaledRadio.rescale(self, strength: Strength) -> Strength {
+  i8(Int(strength).clamp(0, 30) * @scale + @offset)
+}
+
+RescaledRadio is Radio {
+  fn probe(edit self, pair: Pair) -> Strength? {
+    @rescale(try with Radio = edit @inner { Radio.probe(pair) })
+  }
+
+  fn send(edit self, pair: Pair, frame: [u8]) -> Strength? {
+    @rescale(try with Radio = edit @inner { Radio.send(pair, frame) })
+  }
+}
+
+fn calls_in_units(scale: Int, offset: Int, usable: Level, margin: Level, seed: Int) -> List<Call> {
+  var radio = RescaledRadio { inner: ErraticRadio { rng: random.new(seed) }, scale, offset }
+  var link = Link(Options {
+    probe_period: 2,
+    usable: radio.rescale(usable),
+    switch_margin: u8(Int(margin) * scale),
+  })
+
+  with Radio = edit radio {
+    for _ in 0..3000 { _ = link.step("frame") }
+  }
+
+  radio.inner.calls
+}
+
+// This fails if any threshold is built in, and isn't taken from the options.
+test "the link does the same when the readings and the options are in other units" (
+  seed: Int,
+  usable: Level,
+  margin: Level,
+) {
+  plain = calls_in_units(1, 0, usable, margin, seed)
+  expect calls_in_units(4, -128, usable, margin, seed) == plain
+  expect calls_in_units(2, 67, usable, margin, seed) == plain
+}
+
+test "a trial is judged by the runs of slots in which the radio acknowledged nothing" (
+  seed: Int,
+  period: SmallPeriod,
+  limit: SmallLimit,
+) {
+  (link, slots) = watch(Options { probe_period: period, miss_limit: limit }, seed)
+
+  // A routine probe between two acknowledged frames is no interruption.
+  var lengths = List<Int>()
+  for run in slots.split_where(slot => slot.call is :send(_, true)) {
+    if run.any(slot => not slot.was_up or slot.call is :send(_, _)) { lengths.push(run.size) }
+  }
+
+  whole = Span { start: 0, end: slots.size }
+  expect trials.interruptions(link.log, whole).map(span => span.end - span.start) == lengths
+
+  exact = Tolerance { longest: lengths.max() else 0, total: lengths.sum() }
+  expect not trials.is_spoiled(link.log, whole, exact)
+  expect trials.is_spoiled(link.log, whole, Tolerance { ..exact, longest: exact.longest - 1 })
+  expect trials.is_spoiled(link.log, whole, Tolerance { ..exact, total: exact.total - 1 })
 }
