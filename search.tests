@@ -44,6 +44,27 @@ test "a lead that goes silent is dropped for the next one" {
   expect search.next_pair() == wide_pair(5).quarter(0)
 }
 
+test "whatever it hears, it returns the best of four narrow pairs, and a round always ends" (
+  seed: Int,
+) {
+  var rng = random.new(seed), search = Search(), heard = List<Path>(), round_start = 0
+  silence = rng.float()
+  for at in 0..1000 {
+    pair = search.next_pair()
+    if pair == wide_pair(0) { round_start = at }
+    expect at - round_start < 16 + 16 * 12
+
+    reading: Strength? = if rng.chance(silence) { none } else { i8(rng.between(-128, 127)) }
+    if pair.width != :narrow { expect heard.is_empty() }
+    if pair.width == :narrow and reading is some(strength) { heard.push(Path { pair, strength }) }
+    if search.record(reading) is some(found) {
+      expect heard.size <= 4 and heard.has(found)
+      expect heard.all(path => path.strength <= found.strength)
+      heard.clear()
+    }
+  }
+}
+
 // The plain version: try every narrow pair.
 fn best_level(radio: RoomRadio) -> F64 {
   var best = -F64.infinity()
