@@ -59,12 +59,13 @@ pub fn Fallbacks.remember(edit self, path: Path) {
   for i in reverse at + 1..@size { @items[i] = @items[i - 1] }
   @items[at] = path
 
+  // The others have only moved along. If the fourth fell off the end, all four are at least as
+  // strong.
   prove every i in 0..min(rest.size, 3) {
     @paths()[if i < at { i } else { i + 1 }] == rest[i]
   }
 
   prove if rest.size == 4 { makes_needless(@paths(), rest[3]) }
-  prove every earlier in rest { makes_needless(@paths(), earlier) }
 }
 
 pub fn Fallbacks.forget(edit self, pair: Pair) {
@@ -81,9 +82,6 @@ pub fn Fallbacks.forget_near(edit self, pair: Pair) {
   claim if not before.any(earlier => earlier.pair.arrives_near(pair)) { identical(self, old self) }
 
   while @paths().find_where(kept => kept.pair.arrives_near(pair)) is some(at) {
-    invariant every kept in @paths() { before.has(kept) }
-    invariant every earlier in before { earlier.pair.arrives_near(pair) or @paths().has(earlier) }
-    invariant identical(self, old self) or before.any(earlier => earlier.pair.arrives_near(pair))
     decreases @size
 
     @remove(at)

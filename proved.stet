@@ -41,6 +41,8 @@ pub fn recover(edit link: Link, frame: [u8], slots: Size) -> List<Outcome> {
   while outcomes.size < slots and not link.is_up() {
     invariant outcomes.size <= slots and Radio.probe.calls.size == outcomes.size
     invariant link.fallbacks() == ranked[min(outcomes.size, ranked.size)..]
+
+    // The probes so far have gone down the ranking, and then on to the search.
     invariant every at, outcome in outcomes {
       if at < ranked.size {
         outcome == :fallback and Radio.probe.calls[at].args.pair == ranked[at].pair

@@ -154,6 +154,8 @@ proof fn sizes_add_up(gaps: [Gap], start: Int, end: Int, is_chosen: fn(Gap) -> B
   if gaps.last() is some(last) {
     earlier = gaps[..gaps.size - 1]
     sizes_add_up(earlier, start, last.first, is_chosen)
+
+    // The slots fall into three parts: before the last gap, within it, and after it.
     range_list_join(start, last.first, end)
     range_list_join(last.first, last.last + 1, end)
     count_strides(last, last.last)

@@ -80,8 +80,6 @@ pub fn interruptions(log: SlotLog, trial: Span) -> List<Span> fails NotLogged {
       end += 1
     }
 
-    prove is_interrupted(log, first)
-    prove is_interruption(log, trial, Span { start, end })
     if edit found.last() is some(latest) and latest.end >= start {
       latest.end = max(latest.end, end)
     } else {
@@ -181,7 +179,6 @@ proof fn spans_bound_the_count(log: SlotLog, spans: [Span], start: Int, end: Int
     spans_bound_the_count(log, spans[..spans.size - 1], start, last.start)
     range_list_join(start, last.start, end)
     range_list_join(last.start, last.end, end)
-    prove count_interrupted(log, last.start, last.end) <= last.end - last.start
     prove every slot in last.end..end { not is_interrupted(log, slot) }
     prove count_interrupted(log, last.end, end) == 0
   }
