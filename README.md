@@ -54,17 +54,33 @@ Each end has 4 wide beams, which halve three times into 32 narrow ones. A search
 In a simulated hour of walking (bench/main.stet), probes took 5.06% of the airtime. A blockage costs 4 slots if the first fallback works, and about 31 if it takes a search, as roughly half do. The link's own work takes about 5 ns a slot, and that hour's log had about 7,000 entries. Idle slots between probes need entries of their own, so a link that's mostly idle logs two entries for each probe.
 
 ## What's proved
-These hold whatever the radio answers, provided that it doesn't call the Radio port itself.
-- While the link is up, a probe comes only after `probe_period - 1` frames have been sent since the last probe. So in any n steps, at most n / `probe_period` are such probes, rounded up. Only a run of lost frames takes the link down.
-- After a blockage, the fallbacks are probed one by one, strongest first by their remembered strength, until one is usable. No search begins while one is left.
+These hold for any options and whatever the radio answers, provided that it returns and doesn't call the Radio port itself.
+
+**Airtime**
+- While the link is up, a probe comes only after `probe_period - 1` frames have been sent since the last probe. So in any n steps, at most n / `probe_period` are such probes, rounded up. There's no limit while it's down.
+- Only `miss_limit` lost frames in a row take the link down. `skip` and `take_log` change nothing but the log.
 - Each step calls the radio once, and is reported as carried just when your frame was sent, wasn't empty, and was acknowledged.
-- The log gives every step the outcome that it returned, and every skipped slot `skipped`. Later slots never change earlier ones.
-- A trial is never called clean if the log doesn't cover it, or if it has more lost, fallback, search or skipped slots in a row than `longest`.
+
+**Beams**
+- Frames go out on the path in use, which is always a narrow pair. Every acknowledgment updates its strength, even that of an empty frame.
+- The link comes up only on a path that reaches `usable`. While it's up, it moves only to one that's stronger by more than `switch_margin`, and a neighbor that's tracked and measures that much is always taken. Which pairs get probed, and what a search makes of its readings, is only tested.
+
+**Fallbacks**
+- After a blockage, the fallbacks are probed one by one, strongest first by their remembered strength, until one is usable. No search begins while one is left.
+- Each is a narrow pair whose remembered strength reaches `usable`. None arrives within two directions of another, or of the path in use.
+- Sending a frame, or losing one, forgets no fallback. A routine probe that leaves the path alone gives up on one at most, apart from any that give way to one that's at least as strong.
+
+**The log and trials**
+- The log gives every step the outcome that it returned, and every skipped slot `skipped`. Later slots never change earlier ones, and `count` agrees with the slots.
+- A trial's interruptions are exactly its runs of lost, fallback, search and skipped slots, together with the routine probes among and beside them.
+- A trial is spoiled just when one of those is longer than `longest`, or they add up to more than `total`. So it's never called clean with more interrupted slots than either allows, and it's always kept if it had none. It gets no verdict if the log doesn't cover it.
+
+`step` and the two trial calls always end. Indexes and arithmetic in the link, the log and the trial calls are proved safe, apart from counters such as the slot number, which is checked at run time and would panic at 2^63.
 
 ## What's only tested
-- That the search finds a good pair (against trying all 1,024), that tracking keeps up with a turning head, and that the fallbacks are worth having.
-- That all probing together, with the link up or down, stays near 5% on simulated walks.
-- The log's `count`, a trial's `total` tolerance, that a probe beside lost slots lengthens an interruption, and that a clean trial is kept.
-- The simulation. It's flat, with one bounce off each wall, and hasn't been compared with a real room.
-
-Indexes and arithmetic are checked at run time wherever the compiler doesn't show them to be safe.
+- That the search finds a good pair (against trying all 1,024), returns a pair that it really measured, and ends each round within 208 probes.
+- That tracking keeps up with a turning head, and that reflections are found, followed and worth having. The proofs cover the decision to keep a path, but not that every path which is measured gets that far.
+- That the link is never down for more than 21 ms while a usable pair exists, on simulated walks in five rooms.
+- That all probing together, with the link up or down, stays near 5% in the three of those rooms that reflect well. In a long corridor or a padded room there's often no path at all, and every slot is then a probe. In the corridor, that came to about a fifth of the airtime.
+- That an idle link treats its beams just as a busy one does, and that a healthy, busy link's log stays small.
+- The simulation, whose indexes and arithmetic are checked at run time. It's flat, with one bounce off each wall, and hasn't been compared with a real room.
