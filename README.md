@@ -80,7 +80,7 @@ These hold for any options and whatever the radio answers, provided that it retu
 ## What's only tested
 - That the search finds a good pair (against trying all 1,024), returns a pair that it really measured, and ends each round within 208 probes.
 - That tracking keeps up with a turning head, and that reflections are found, followed and worth having. The proofs cover the decision to keep a path, but not that every path which is measured gets that far.
-- That the link is never down for more than 21 ms while a usable pair exists, on simulated walks in five rooms.
+- That the link is never down for more than 21 ms while some pair is clearly usable, on simulated walks in five rooms.
 - That all probing together, with the link up or down, stays near 5% in the three of those rooms that reflect well. In a long corridor or a padded room there's often no path at all, and every slot is then a probe. In the corridor, that came to about a fifth of the airtime.
 - That an idle link treats its beams just as a busy one does, and that a healthy, busy link's log stays small.
 - The simulation, whose indexes and arithmetic are checked at run time. It's flat, with one bounce off each wall, and hasn't been compared with a real room.
