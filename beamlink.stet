@@ -170,6 +170,13 @@ pub fn Link.step(edit self, frame: [u8]) -> Outcome uses Radio {
   claim (result == :upkeep) == (old @is_up() and Radio.probe called)
   claim @sends_due == if Radio.send called { old @sends_due - 1 } else { @options.probe_period - 1 }
 
+  // The same without the calls, which is the form that the proof about whole runs needs.
+  claim if result == :upkeep {
+    @sends_due == old @sends_due + @options.probe_period - 1
+  } else {
+    @sends_due >= old @sends_due - 1
+  }
+
   // It can't get around the budget by calling itself down. Only a run of lost frames does that.
   claim (result == :lost) == (Radio.send returned none)
   claim if old @is_up() {
