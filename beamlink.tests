@@ -184,6 +184,20 @@ test "when the arm comes down, the link swaps back without losing a frame" {
   expect link.fallbacks() == [strong_wall, middle_wall, weak_wall]
 }
 
+test "the link doesn't leave a working path for one that was blocked after the search heard it" {
+  brief = path_at(20, 12, 50)
+  var (link, radio) = settled()
+  radio.paths.push(brief)
+  while not radio.probed.has(brief.pair) and link.log.end < 10_000 {
+    _ = run(edit link, edit radio, 1)
+  }
+
+  expect radio.probed.last() == brief.pair
+  radio.paths.retain(path => path != brief)
+  expect not run(edit link, edit radio, 1000).has(:lost)
+  expect link.path == direct
+}
+
 test "a path that arrives beside the one in use isn't a fallback" {
   var (link, radio) = connected([direct, path_at(16, 30, 20), path_at(16, 3, 15)])
   _ = run(edit link, edit radio, 4000)
