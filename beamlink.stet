@@ -209,6 +209,13 @@ pub fn Link.step(edit self, frame: [u8]) -> Outcome uses Radio {
     to == from or to.strength > from.strength + @options.switch_margin
   }
 
+  // It never gives up a working path on an old reading. The new one was measured in this very slot.
+  claim if result == :upkeep and @path != old @path {
+    every Radio.probe(pair) returned reading {
+      reading is some(strength) and @path == Path { pair, strength }
+    }
+  }
+
   // A blockage loses no fallback. They're then tried from the front, before any search.
   claim if Radio.send called { @fallbacks() == (old self).fallbacks() }
   claim (result == :search) == (not old @is_up() and (old self).fallbacks().is_empty())
