@@ -18,7 +18,7 @@
 - A frame whose acknowledgment is lost is logged as lost, though it may have arrived. A receiver that minds repeats has to number its frames.
 - A fallback gets one probe after a blockage. If that fails, it's forgotten until a search finds it again.
 - A path that reaches the headset within two narrow beams of the one in use, or of a stronger fallback, isn't kept as a fallback, since one arm would block both.
-- The link swaps to a path that's stronger by more than `switch_margin` without waiting for a blockage. It does so at once for a neighbor or a fallback, and for a search's find once that's been narrowed down. A swap costs no slot.
+- The link swaps to a path that's stronger by more than `switch_margin` without waiting for a blockage. It does so at once for a neighbor or a fallback, and for a search's find once that's been narrowed down and measured again. A swap costs no slot.
 - A pause, however long, leaves the link as it was, with its path, its fallbacks and its count of lost frames. If the wearer has moved meanwhile, that shows as an ordinary blockage.
 - A search after a blockage stops at the first usable pair. Better ones are looked for within the budget.
 - The link trusts a probe: a pair that measures `usable` or more is taken to carry frames. If `usable` is below what frames need, it will keep choosing such a pair and losing it, and the log will show that.

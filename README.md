@@ -63,7 +63,7 @@ These hold for any options and whatever the radio answers, provided that it retu
 
 **Beams**
 - Frames go out on the path in use, which is always a narrow pair. Every acknowledgment updates its strength, even that of an empty frame.
-- The link comes up only on a path that reaches `usable`. While it's up, it moves only to one that's stronger by more than `switch_margin`, and a neighbor that's tracked and measures that much is always taken. Which pairs get probed, and what a search makes of its readings, is only tested.
+- The link comes up only on a path that reaches `usable`. While it's up, it moves only to one that it has measured in that very slot as stronger by more than `switch_margin`. A neighbor that's tracked and measures that much is always taken. Which pairs get probed, and what a search makes of its readings, is only tested.
 
 **Fallbacks**
 - After a blockage, the fallbacks are probed one by one, strongest first by their remembered strength, until one is usable. No search begins while one is left.

@@ -77,6 +77,7 @@ pub type Link {
   pub readonly sends_due: Int,  // How many more frames have to be sent before the next probe.
   turn: Turn,
   search: Search,
+  candidate: Pair?,  // A find of the search that has to be measured again before it's swapped in.
   spares: Fallbacks,
 }
   claim 0 <= @sends_due < @options.probe_period
@@ -84,6 +85,7 @@ pub type Link {
 
   // Frames only ever go out on narrow beams, and every fallback was usable when it was measured.
   claim if @path is some(path) { path.pair.width == :narrow }
+  claim if @candidate is some(pair) { pair.width == :narrow }
   claim every spare in @spares.paths() {
     spare.pair.width == :narrow and spare.strength >= @options.usable
   }
@@ -115,6 +117,7 @@ pub fn Link.new(options: Options = Options {}) -> Link {
     sends_due: 0,
     turn: 0,
     search: Search(),
+    candidate: none,
     spares: Fallbacks(),
   }
 }
@@ -294,7 +297,10 @@ fn Link.send(edit self, pair: Pair, frame: [u8]) -> Outcome {
   if @misses >= @options.miss_limit {
     @path = none
     @misses = 0
-    @search = Search()  // What it had heard is from before the blockage.
+
+    // What the search had heard is from before the blockage.
+    @search = Search()
+    @candidate = none
   }
 
   :lost
@@ -377,6 +383,23 @@ fn Link.refresh(edit self, current: Path) {
   }
 
   pair = @spares.next_to_check() else return @survey(current)
+  @measure(current, pair)
+}
+
+fn Link.survey(edit self, current: Path) {
+  proved require @path == current
+  claim @accounts_for_all_but_one((old self).fallbacks())
+
+  if @candidate.take() is some(pair) { return @measure(current, pair) }
+  found = @advance_search() else return
+
+  // The search may have heard it several probes ago, which is too long to risk a working path on.
+  if @options.prefers(found, current) { @candidate = found.pair } else { @consider(current, found) }
+}
+
+fn Link.measure(edit self, current: Path, pair: Pair) {
+  proved require @path == current and pair.width == :narrow
+
   if @probe(pair) is some(strength) {
     @consider(current, Path { pair, strength })
   } else {
@@ -384,14 +407,7 @@ fn Link.refresh(edit self, current: Path) {
   }
 }
 
-fn Link.survey(edit self, current: Path) {
-  proved require @path == current
-  claim @accounts_for_all_but_one((old self).fallbacks())
-
-  if @advance_search() is some(found) { @consider(current, found) }
-}
-
-// Takes in a new measurement of a narrow pair, which may be swapped in or kept as a fallback.
+// Takes in a measurement of a narrow pair, which may be swapped in or kept as a fallback.
 fn Link.consider(edit self, current: Path, found: Path) {
   proved require @path == current and found.pair.width == :narrow
   claim if (old self).has_fallbacks_apart() { @has_fallbacks_apart() }
