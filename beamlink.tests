@@ -243,6 +243,19 @@ test "a turn of the head moves the fallbacks along with the pair in use" {
   expect link.fallbacks() == [turned[2], turned[3], turned[0]]
 }
 
+test "a turn of the head moves the fallbacks, even if the search hears of it first" {
+  // The search probes this neighbor last of four, and then again before tracking gets to it.
+  (ahead, turned) = (path_at(1, 0, 36), path_at(1, 1, 40))
+  var (link, radio) = connected([ahead, strong_wall])
+  _ = run(edit link, edit radio, 4000)
+  for _ in 0..200 {
+    _ = run(edit link, edit radio, 20)
+    var turning = copy link, after = IdealRadio { paths: [ahead, turned, strong_wall] }
+    while turning.path == ahead { _ = run(edit turning, edit after, 1) }
+    expect turning.fallbacks() == [path_at(9, 27, 22)]
+  }
+}
+
 test "a pause of any length keeps the link up, earns no probe and forgets no fallback" {
   var (link, radio) = settled()
   link.skip(each(0, 1, 101, u32.max_value()))
