@@ -219,6 +219,17 @@ pub fn Link.step(edit self, frame: [u8]) -> Outcome uses Radio {
     }
   }
 
+  // However the link comes to move to a neighbor at the headset, the fallbacks turn with it.
+  claim if old @path is some(from) and @path is some(to) {
+    every nudge: Nudge {
+      if nudge.headset != 0 and to.pair == from.pair.nudged(nudge) {
+        every spare in (old self).fallbacks() {
+          @accounts_for(Path { ..spare, pair: spare.pair.nudged(nudge) })
+        }
+      }
+    }
+  }
+
   // A blockage loses no fallback. They're then tried from the front, before any search.
   claim if Radio.send called { @fallbacks() == (old self).fallbacks() }
   claim (result == :search) == (not old @is_up() and (old self).fallbacks().is_empty())
