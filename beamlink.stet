@@ -393,23 +393,38 @@ fn Link.refresh(edit self, current: Path) {
     Radio.probe(spare.pair) called or @accounts_for(spare)
   }
 
-  pair = @spares.next_to_check() else return @survey(current)
-  @measure(current, pair)
+  if @spares.next_to_check() is some(pair) and not pair.is_neighbor_of(current.pair) {
+    @measure(current, pair)
+  } else {
+    @survey(current)
+  }
 }
 
 fn Link.survey(edit self, current: Path) {
   proved require @path == current
   claim @accounts_for_all_but_one((old self).fallbacks())
+  claim every spare in (old self).fallbacks() {
+    Radio.probe(spare.pair) called or @accounts_for(spare)
+  }
 
-  if @candidate.take() is some(pair) { return @measure(current, pair) }
+  if @candidate.take() is some(pair) and not pair.is_neighbor_of(current.pair) {
+    return @measure(current, pair)
+  }
+
   found = @advance_search() else return
 
-  // The search may have heard it several probes ago, which is too long to risk a working path on.
-  if @options.prefers(found, current) { @candidate = found.pair } else { @consider(current, found) }
+  // The search may have heard it several probes ago, which is too long to give up any path on.
+  if @options.prefers(found, current) { @candidate = found.pair } else { @keep(current, found) }
 }
 
 fn Link.measure(edit self, current: Path, pair: Pair) {
   proved require @path == current and pair.width == :narrow
+
+  // Only tracking may move to a neighbor, since the fallbacks have to turn with it.
+  proved require not pair.is_neighbor_of(current.pair)
+
+  claim @path is some(path) and (path == current or path.pair == pair)
+  claim every spare in (old self).fallbacks() { spare.pair == pair or @accounts_for(spare) }
 
   if @probe(pair) is some(strength) {
     @consider(current, Path { pair, strength })
@@ -418,7 +433,7 @@ fn Link.measure(edit self, current: Path, pair: Pair) {
   }
 }
 
-// Takes in a measurement of a narrow pair, which may be swapped in or kept as a fallback.
+// Takes in a new measurement of a narrow pair, which may be swapped in or kept as a fallback.
 fn Link.consider(edit self, current: Path, found: Path) {
   proved require @path == current and found.pair.width == :narrow
   claim if (old self).has_fallbacks_apart() { @has_fallbacks_apart() }

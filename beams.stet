@@ -65,6 +65,11 @@ pub fn Pair.nudged(self, nudge: Nudge) -> Pair {
   Pair { ..self, base: turned(@base, nudge.base), headset: turned(@headset, nudge.headset) }
 }
 
+// Whether one nudge takes the other pair to this one.
+pub fn Pair.is_neighbor_of(self, other: Pair) -> Bool {
+  Nudge.all.any(nudge => self == other.nudged(nudge))
+}
+
 // Whether two narrow pairs reach the headset from within two directions of each other. If so, they
 // are either one path, or two that the same arm would block, so neither can back up the other.
 pub fn Pair.arrives_near(self, other: Pair) -> Bool {

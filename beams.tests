@@ -26,6 +26,19 @@ test "a nudge wraps around the circle" {
   expect pair.nudged(:base_right) == Pair { base: 31, headset: 31 }
 }
 
+test "a pair has four neighbors, even where the circle wraps around" {
+  pair = Pair { base: 0, headset: 31 }
+  var neighbors = List<(Int, Int)>()
+  for base in 0..32 {
+    for headset in 0..32 {
+      other = Pair { base: u8(base), headset: u8(headset) }
+      if other.is_neighbor_of(pair) { neighbors.push((base, headset)) }
+    }
+  }
+
+  expect neighbors == [(0, 0), (0, 30), (1, 31), (31, 31)]
+}
+
 test "two pairs arrive near each other if they're within two directions at the headset" {
   for headset in 0..32 {
     for steps in -16..16 {
