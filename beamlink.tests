@@ -235,6 +235,17 @@ test "a fallback is followed as it drifts, reordered as it fades, and dropped wh
   expect link.fallbacks() == [drifted]
 }
 
+test "a fallback that has drifted without getting stronger still saves a search" {
+  var (link, radio) = connected([direct, strong_wall])
+  _ = run(edit link, edit radio, 4000)
+  drifted = Path { ..strong_wall, pair: strong_wall.pair.nudged(:base_left) }
+  radio = IdealRadio { paths: [direct, drifted], is_searchable: false }
+  _ = run(edit link, edit radio, 1000)
+
+  radio.paths = [drifted]
+  expect run(edit link, edit radio, 5) == times(3, :lost) + [:fallback, :carried]
+}
+
 test "a turn of the head moves the fallbacks along with the pair in use" {
   var (link, radio) = settled()
   turned = radio.paths.map(path => Path { ..path, pair: path.pair.nudged(:headset_left) })

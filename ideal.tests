@@ -1,12 +1,17 @@
 // A radio for tests, whose beams hear the strongest path that they cover and nothing else.
 import ./beamlink { Link, Outcome, Pair, Path, Radio, Strength }
 
-pub data IdealRadio { paths: List<Path>, probed: List<Pair> = [], received: List<List<u8>> = [] }
+pub data IdealRadio {
+  paths: List<Path>,
+  is_searchable: Bool = true,  // If not, only narrow beams hear anything.
+  probed: List<Pair> = [],
+  received: List<List<u8>> = [],
+}
 
 pub IdealRadio is Radio {
   fn probe(edit self, pair: Pair) -> Strength? {
     @probed.push(pair)
-    hear(@paths, pair)
+    if @is_searchable or pair.width == :narrow { hear(@paths, pair) } else { none }
   }
 
   fn send(edit self, pair: Pair, frame: [u8]) -> Strength? {
