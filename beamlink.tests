@@ -246,6 +246,36 @@ test "a fallback that has drifted without getting stronger still saves a search"
   expect run(edit link, edit radio, 5) == times(3, :lost) + [:fallback, :carried]
 }
 
+// Anything from `usable` up to the direct path's strength.
+type WallStrength = i8 where 8 <= it <= 36
+type WallCount = Int where 1 <= it <= 4
+
+test "whenever and however a reflection moves by one beam, it's followed without a search" (
+  count: WallCount,
+  which: u8,
+  nudge: Nudge,
+  strength: WallStrength,
+  fade: u8?,
+  wait: u8,
+) {
+  var walls = copy [strong_wall, middle_wall, weak_wall, path_at(3, 13, 10)][..count]
+  var (link, radio) = connected([direct] + walls)
+  _ = run(edit link, edit radio, 5000 + 20 * Int(wait))
+  expect link.fallbacks() == walls
+
+  // The pair that it has left is weaker now, or silent.
+  left = walls.remove(Int(which) % count).pair
+  walls.push(Path { pair: left.nudged(nudge), strength })
+  radio = IdealRadio { paths: [direct] + walls, is_searchable: false }
+  if fade is some(by) {
+    radio.paths.push(Path { pair: left, strength: strength - 1 - i8(by % 30) })
+  }
+
+  // A fallback's five checks take 400 slots, and it may have just had its turn.
+  _ = run(edit link, edit radio, 3 * 400 * count)
+  expect Set.of(link.fallbacks()) == Set.of(walls)
+}
+
 test "a turn of the head moves the fallbacks along with the pair in use" {
   var (link, radio) = settled()
   turned = radio.paths.map(path => Path { ..path, pair: path.pair.nudged(:headset_left) })
