@@ -86,6 +86,7 @@ pub type Link {
   // Frames only ever go out on narrow beams, and every fallback was usable when it was measured.
   claim if @path is some(path) { path.pair.width == :narrow }
   claim if @candidate is some(pair) { pair.width == :narrow }
+  claim @spares.center.width == :narrow
   claim every spare in @spares.paths() {
     spare.pair.width == :narrow and spare.strength >= @options.usable
   }

@@ -12,8 +12,12 @@ const check_cycle = 5 * 12
 
 type CheckCount = u8 where it < check_cycle
 
-pub type Fallbacks { items: [Path; capacity], size: Size, checks: CheckCount }
-  where size <= capacity
+pub type Fallbacks {
+  items: [Path; capacity],
+  size: Size,
+  checks: CheckCount,
+  pub readonly center: Pair,  // Where the fallback that's being checked was when its turn began.
+} where size <= capacity
   claim every j in 0..@size {
     every i in 0..j { @items[i].strength >= @items[j].strength }
   }
@@ -23,7 +27,9 @@ pub type Fallbacks { items: [Path; capacity], size: Size, checks: CheckCount }
     every i in 0..j { not @items[i].pair.arrives_near(@items[j].pair) }
   }
 
-pub fn Fallbacks.new() -> Fallbacks { Fallbacks { items: [unused; capacity], size: 0, checks: 0 } }
+pub fn Fallbacks.new() -> Fallbacks {
+  Fallbacks { items: [unused; capacity], size: 0, checks: 0, center: unused.pair }
+}
 
 pub fn Fallbacks.paths(self) -> [Path] {
   claim result.size == @size and every i in 0..@size { result[i] == @items[i] }
@@ -97,16 +103,20 @@ pub fn Fallbacks.take_strongest(edit self) -> Path? {
   strongest
 }
 
-// Goes through the fallbacks in turn, returning each one's four neighbors and then its own pair. So
-// one that has drifted is followed before it can be found too weak and dropped.
+// Goes through the fallbacks in turn, returning each one's own pair and then its four neighbors, so
+// that they're compared with what it measures now. They're returned even if it has been dropped
+// meanwhile, since it may only have drifted to one of them.
 pub fn Fallbacks.next_to_check(edit self) -> Pair? {
   claim @paths() == (old self).paths()
 
-  if @size == 0 { return none }
-  pair = @items[Int(@checks) / 5 % @size].pair
-  nudge = Nudge.all.get(@checks % 5)
+  nudge = Nudge.all.get(Int(@checks) % 5 - 1)
+  if nudge is none {
+    if @size == 0 { return none }
+    @center = @items[Int(@checks) / 5 % @size].pair
+  }
+
   @checks = (@checks + 1) % check_cycle
-  pair.nudged(nudge else return pair)
+  @center.nudged(nudge else return @center)
 }
 
 pub fn Fallbacks.nudge_all(edit self, nudge: Nudge) {
@@ -115,6 +125,7 @@ pub fn Fallbacks.nudge_all(edit self, nudge: Nudge) {
     @paths()[i] == Path { ..was, pair: was.pair.nudged(nudge) }
   }
 
+  @center = @center.nudged(nudge)
   for i in 0..@size { @items[i].pair = @items[i].pair.nudged(nudge) }
 }
 

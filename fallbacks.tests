@@ -66,3 +66,16 @@ test "one cycle checks each fallback and its four neighbors, and nothing else" {
   for _ in 0..5 * fallbacks.size { checked.add(fallbacks.next_to_check() else panic("none")) }
   expect checked == expected
 }
+
+test "a fallback's neighbors are checked after it, even if it's dropped or the head turns" {
+  var fallbacks = Fallbacks()
+  fallbacks.remember(path_at(7, 1, 20))
+  expect fallbacks.next_to_check() == Pair { base: 7, headset: 1 }
+  fallbacks.forget(Pair { base: 7, headset: 1 })
+  fallbacks.nudge_all(:headset_left)
+  for nudge in Nudge.all {
+    expect fallbacks.next_to_check() == Pair { base: 7, headset: 2 }.nudged(nudge)
+  }
+
+  expect fallbacks.next_to_check() is none
+}
