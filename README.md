@@ -59,7 +59,7 @@ These hold for any options and whatever the radio answers, provided that it retu
 **Airtime**
 - While the link is up, a probe comes only after `probe_period - 1` frames have been sent since the last probe. So in any n steps, at most n / `probe_period` are such probes, rounded up. There's no limit while it's down.
 - Only `miss_limit` lost frames in a row take the link down. `skip` and `take_log` change nothing but the log.
-- Each step calls the radio once, and is reported as carried just when your frame was sent, wasn't empty, and was acknowledged.
+- Each step calls the radio once, and is reported as carried just when your frame was sent, wasn't empty, and was acknowledged. An empty one that was acknowledged is reported as idle.
 
 **Beams**
 - Frames go out on the path in use, which is always a narrow pair. Every acknowledgment updates its strength, even that of an empty frame.

@@ -168,6 +168,9 @@ pub fn Link.step(edit self, frame: [u8]) -> Outcome uses Radio {
   claim before Radio.send(_, sent) { sent == frame }
   claim (result == :carried) == (Radio.send returned some(_) and not frame.is_empty())
 
+  // An empty one that was acknowledged is idle, so it can never count against a trial.
+  claim (result == :idle) == (Radio.send returned some(_) and frame.is_empty())
+
   // While the link is up, it probes just when a period's frames have gone out since any probe.
   claim @options == old @options
   claim (Radio.send called) == (old @is_up() and old @sends_due > 0)
