@@ -49,9 +49,9 @@ demo/main.stet runs twelve trials, and shows where the airtime went. Build it wi
 A slot's outcome is `carried`, `idle` (an empty frame), `upkeep` (a probe while the link was up), `lost`, `fallback` or `search` (probes while it was down), or `skipped`.
 
 ## How it works
-Each end has 4 wide beams, which halve three times into 32 narrow ones. A search usually finds a narrow pair in 28 probes, out of 1,024 pairs. While the link is up, the budget goes to the neighbors of the pair in use, to measuring up to four fallbacks again, and to a slow search for more. The fallbacks turn with the head.
+Each end has 4 wide beams, which halve three times into 32 narrow ones. A search usually finds a narrow pair in 28 probes, out of 1,024 pairs. While the link is up, the budget goes to the neighbors of the pair in use, to measuring up to four fallbacks again, and to a slow search for more. The fallbacks turn with the head. A search finds one path in each wide pair, so it can miss a reflection that runs close to a stronger path.
 
-In a simulated hour of walking (bench/main.stet), probes took 5.06% of the airtime. A blockage costs 4 slots if the first fallback works, and about 31 if it takes a search, as roughly half do. The link's own work takes about 5 ns a slot, and that hour's log had about 7,000 entries. Idle slots between probes need entries of their own, so a link that's mostly idle logs two entries for each probe.
+In a simulated hour of walking (bench/main.stet), probes took 5.04% of the airtime. A blockage costs 4 slots if the first fallback works, and about 31 if it takes a search, as about four in ten do. The link's own work takes about 5 ns a slot, and that hour's log had about 7,000 entries. Idle slots between probes need entries of their own, so a link that's mostly idle logs two entries for each probe.
 
 ## What's proved
 These hold for any options and whatever the radio answers, provided that it returns and doesn't call the Radio port itself.
@@ -68,6 +68,7 @@ These hold for any options and whatever the radio answers, provided that it retu
 **Fallbacks**
 - After a blockage, the fallbacks are probed one by one, strongest first by their remembered strength, until one is usable. No search begins while one is left.
 - Each is a narrow pair whose remembered strength reaches `usable`. None arrives within two directions of another, or of the path in use.
+- Whenever the link moves to a neighbor at the headset, they turn with it.
 - Sending a frame, or losing one, forgets no fallback. A routine probe that leaves the path alone gives up on one at most, apart from any that give way to one that's at least as strong.
 
 **The log and trials**
@@ -79,7 +80,7 @@ These hold for any options and whatever the radio answers, provided that it retu
 
 ## What's only tested
 - That the search finds a good pair (against trying all 1,024), returns a pair that it really measured, and ends each round within 208 probes.
-- That tracking keeps up with a turning head, and that reflections are found, followed and worth having. The proofs cover the decision to keep a path, but not that every path which is measured gets that far.
+- That tracking keeps up with a turning head, and that reflections are found, followed from beam to beam, and worth having. The proofs cover the decision to keep a path, but not that every path which is measured gets that far.
 - That the link is never down for more than 21 ms while some pair is clearly usable, on simulated walks in five rooms.
 - That all probing together, with the link up or down, stays near 5% in the three of those rooms that reflect well. In a long corridor or a padded room there's often no path at all, and every slot is then a probe. In the corridor, that came to about a fifth of the airtime.
 - That an idle link treats its beams just as a busy one does, and that a healthy, busy link's log stays small.
