@@ -4,6 +4,7 @@ import ./beamlink { Link, Outcome, Pair, Path, Radio, Strength }
 pub data IdealRadio {
   paths: List<Path>,
   is_searchable: Bool = true,  // If not, only narrow beams hear anything.
+  bad: List<Path> = [],        // Those of the paths that answer probes, and acknowledge no frame.
   probed: List<Pair> = [],
   received: List<List<u8>> = [],
 }
@@ -15,6 +16,7 @@ pub IdealRadio is Radio {
   }
 
   fn send(edit self, pair: Pair, frame: [u8]) -> Strength? {
+    if @bad.any(path => path.pair == pair) { return none }
     strength = try hear(@paths, pair)
     @received.push(frame)
     strength
