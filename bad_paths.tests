@@ -1,5 +1,7 @@
 // Checks what the link does about a bad path, which answers probes and acknowledges no frame.
-import ./beamlink { Link, Path }
+import random
+import ./beamlink { Link, Options, Pair, Path }
+import ./beams
 import ./ideal { IdealRadio, path_at, run }
 
 const a = path_at(3, 5, 30)
@@ -31,4 +33,55 @@ test "when every path is bad, the link comes back as soon as one heals" {
   expect not run(edit link, edit radio, 100_000).has(:carried)
   radio.bad.retain(path => path != healed)
   expect carries_on(healed, edit link, edit radio, 300)
+}
+
+type PathCount = Int where 1 <= it <= 16
+type Period = Int where 2 <= it <= 20
+type MissLimit = Int where 1 <= it <= 60
+
+// Usable paths in no order, each in a wide pair of its own, so that a search can find them all.
+fn scattered(count: PathCount, seed: Int) -> List<Path> {
+  var rng = random.new(seed), wides = List.filled_by(16, index => beams.wide_pair(index))
+  rng.shuffle(edit wides)
+  wides[..count].map(wide => {
+    (base, headset) = (wide.base + u8(rng.below(8)), wide.headset + u8(rng.below(8)))
+    path_at(base, headset, i8(rng.between(8, 30)))
+  })
+}
+
+test "wherever the bad paths are, and whichever one heals, the link gets to it" (
+  seed: Int,
+  count: PathCount,
+  period: Period,
+  limit: MissLimit,
+  heals_at: u16,
+) {
+  paths = scattered(count, seed)
+  var link = Link(Options { probe_period: period, miss_limit: limit })
+  var radio = IdealRadio { paths, bad: paths }
+  expect not run(edit link, edit radio, heals_at % 3000).has(:carried)
+
+  // A turn is one search and the frames that it takes to give up, with any probes among them. Each
+  // path may get one, besides the turn that's under way and one whole round of the search.
+  turn = 28 + limit + limit.ceil_div(period - 1)
+  healed = radio.bad.remove(0)
+  expect carries_on(healed, edit link, edit radio, (count + 1) * turn + 16 + 12 * count)
+}
+
+test "while every path is bad, none gets another turn until all the others have had one" (
+  seed: Int,
+  count: PathCount,
+) {
+  paths = scattered(count, seed)
+  var link = Link(), radio = IdealRadio { paths, bad: paths }, turns = List<Pair>()
+  for _ in 0..2000 {
+    was_up = link.is_up()
+    _ = run(edit link, edit radio, 1)
+    if not was_up and link.path is some(path) { turns.push(path.pair) }
+  }
+
+  expect turns.size >= 3 * count
+  for at in 0..=turns.size - count {
+    expect Set.of(turns[at..at + count]) == Set.of(paths.map(path => path.pair))
+  }
 }
