@@ -85,3 +85,13 @@ test "while every path is bad, none gets another turn until all the others have 
     expect Set.of(turns[at..at + count]) == Set.of(paths.map(path => path.pair))
   }
 }
+
+test "a new path in a failed pair's wide pair gets its turn before any failed pair does" {
+  var link = Link(), radio = IdealRadio { paths: [a, b], bad: [a, b] }
+  expect run(edit link, edit radio, 2 * 31).count(outcome => outcome == :lost) == 6
+
+  beside_b = path_at(13, 22, 25)
+  radio.paths.push(beside_b)
+  expect not run(edit link, edit radio, 100).has(:lost)
+  expect link.path == beside_b
+}

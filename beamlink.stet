@@ -9,6 +9,7 @@ pub module
 must only panic explicitly
 
 import ./beams
+import ./failures { Failures }
 import ./fallbacks { Fallbacks, makes_needless }
 import ./search { Search }
 import ./slot_log
@@ -79,6 +80,9 @@ pub type Link {
   search: Search,
   candidate: Pair?,  // A find of the search that has to be measured again before it's swapped in.
   spares: Fallbacks,
+  failures: Failures,
+  is_acknowledged: Bool,   // Whether a frame has got through since the link moved to this pair.
+  has_searched_all: Bool,  // Whether a search has run its whole round since a frame got through.
 }
   claim 0 <= @sends_due < @options.probe_period
   claim 0 <= @misses < @options.miss_limit
@@ -120,6 +124,9 @@ pub fn Link.new(options: Options = Options {}) -> Link {
     search: Search(),
     candidate: none,
     spares: Fallbacks(),
+    failures: Failures(),
+    is_acknowledged: false,
+    has_searched_all: false,
   }
 }
 
@@ -144,9 +151,11 @@ pub spec fn Link.has_fallbacks_apart(self) -> Bool {
 }
 
 // Whether the link has done right by a path that it knows of and isn't using. It has to be a
-// fallback, unless it's too weak, it arrives beside the one in use, or the others make it needless.
+// fallback, unless it's too weak, it has failed, it arrives beside the one in use, or the others
+// make it needless.
 pub spec fn Link.accounts_for(self, other: Path) -> Bool {
   other.strength < @options.usable
+    or @failures.suspects(other.pair)
     or (@path is some(path) and other.pair.arrives_near(path.pair))
     or makes_needless(@fallbacks(), other)
 }
@@ -305,11 +314,19 @@ fn Link.send(edit self, pair: Pair, frame: [u8]) -> Outcome {
   if Radio.send(pair, frame) is some(strength) {
     @path = Path { pair, strength }
     @misses = 0
+    if not @is_acknowledged {
+      @is_acknowledged = true
+      @has_searched_all = false
+      @failures.acknowledge()
+    }
+
     return if frame.is_empty() { :idle } else { :carried }
   }
 
   @misses += 1
   if @misses >= @options.miss_limit {
+    if not @is_acknowledged { @failures.record(pair) }
+    @is_acknowledged = false
     @path = none
     @misses = 0
 
@@ -328,7 +345,13 @@ fn Link.recover(edit self) -> Outcome {
     return :fallback
   }
 
-  if @advance_search() is some(found) { @connect(found) }
+  // A suspect has to wait until the search has been through all the other paths.
+  if @advance_search() is some(found)
+      and (@has_searched_all or not @failures.suspects(found.pair)) {
+    @connect(found)
+  }
+
+  if not @is_up() and @search.is_between_rounds() { @has_searched_all = true }
   :search
 }
 
@@ -360,10 +383,12 @@ fn Link.keep_up(edit self, current: Path) -> Outcome {
 fn Link.track(edit self, current: Path, nudge: Nudge) {
   proved require @path == current
 
-  // The link moves just when the neighbor is stronger by more than the margin.
+  // The link moves just when the neighbor is stronger by more than the margin, and hasn't failed.
   claim Radio.probe(current.pair.nudged(nudge)) called
   claim every Radio.probe(probed) returned reading {
-    if reading is some(strength) and strength > current.strength + @options.switch_margin {
+    if reading is some(strength)
+        and strength > current.strength + @options.switch_margin
+        and not @failures.suspects(probed) {
       @path == Path { pair: probed, strength }
     } else {
       @path == old @path and @fallbacks() == (old self).fallbacks()
@@ -381,10 +406,14 @@ fn Link.track(edit self, current: Path, nudge: Nudge) {
 
   pair = current.pair.nudged(nudge)
   neighbor = Path { pair, strength: @probe(pair) else return }
-  if not @options.prefers(neighbor, current) { return }
+  if not @prefers(neighbor, current) { return }
 
   // A move at the headset is mostly a turn of the head, which moves every path alike.
-  if nudge.headset != 0 { @spares.nudge_all(nudge) }
+  if nudge.headset != 0 {
+    @spares.nudge_all(nudge)
+    @spares.forget_suspects(@failures)
+  }
+
   @switch(current, neighbor)
 }
 
@@ -418,7 +447,7 @@ fn Link.survey(edit self, current: Path) {
   found = @advance_search() else return
 
   // The search may have heard it several probes ago, which is too long to give up any path on.
-  if @options.prefers(found, current) { @candidate = found.pair } else { @keep(current, found) }
+  if @prefers(found, current) { @candidate = found.pair } else { @keep(current, found) }
 }
 
 fn Link.measure(edit self, current: Path, pair: Pair) {
@@ -443,6 +472,7 @@ fn Link.consider(edit self, current: Path, found: Path) {
   claim if (old self).has_fallbacks_apart() { @has_fallbacks_apart() }
 
   spec is_better = found.strength > current.strength + (old self).options.switch_margin
+    and not (old self).failures.suspects(found.pair)
   claim @path == if is_better { found } else { current }
 
   // Whichever of the two isn't used is kept in reserve, and no other fallback is lost for nothing.
@@ -450,13 +480,14 @@ fn Link.consider(edit self, current: Path, found: Path) {
   claim every spare in (old self).fallbacks() { spare.pair == found.pair or @accounts_for(spare) }
 
   @spares.forget(found.pair)
-  if @options.prefers(found, current) { @switch(current, found) } else { @keep(current, found) }
+  if @prefers(found, current) { @switch(current, found) } else { @keep(current, found) }
 }
 
 fn Link.switch(edit self, from: Path, to: Path) {
   proved require from.pair.width == :narrow and to.pair.width == :narrow
   claim @has_fallbacks_apart()
 
+  if to.pair != from.pair { @is_acknowledged = false }
   @path = to
   @spares.forget_near(to.pair)
   @keep(to, from)
@@ -465,18 +496,21 @@ fn Link.switch(edit self, from: Path, to: Path) {
 fn Link.keep(edit self, current: Path, spare: Path) {
   proved require spare.pair.width == :narrow
 
-  if spare.strength >= @options.usable and not spare.pair.arrives_near(current.pair) {
+  if spare.strength >= @options.usable
+      and not spare.pair.arrives_near(current.pair)
+      and not @failures.suspects(spare.pair) {
     @spares.remember(spare)
   }
 }
 
-fn Options.prefers(self, other: Path, current: Path) -> Bool {
-  Int(other.strength) - current.strength > @switch_margin
+fn Link.prefers(self, other: Path, current: Path) -> Bool {
+  Int(other.strength) - current.strength > @options.switch_margin
+    and not @failures.suspects(other.pair)
 }
 
 fn Link.advance_search(edit self) -> Path? {
   reading = @probe(@search.next_pair())
-  @search.record(reading)
+  @search.record(reading, @failures)
 }
 
 // Every probe restarts the wait, even while the link is down. So a link that keeps dropping and

@@ -65,6 +65,12 @@ pub fn Pair.nudged(self, nudge: Nudge) -> Pair {
   Pair { ..self, base: turned(@base, nudge.base), headset: turned(@headset, nudge.headset) }
 }
 
+// Whether a narrow pair lies inside this one, at both ends.
+pub fn Pair.covers(self, narrow: Pair) -> Bool {
+  0 <= Int(narrow.base) - @base < @width.directions
+    and 0 <= Int(narrow.headset) - @headset < @width.directions
+}
+
 // Whether one nudge takes the other pair to this one.
 pub fn Pair.is_neighbor_of(self, other: Pair) -> Bool {
   Nudge.all.any(nudge => self == other.nudged(nudge))

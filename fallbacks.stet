@@ -1,6 +1,7 @@
 // The other paths that the link knows of, strongest first. They're mostly reflections off walls.
 
 import ./beams { Nudge, Pair, Path }
+import ./failures { Failures }
 
 // The direct path and four walls make five paths, one of which is in use.
 const capacity = 4
@@ -88,6 +89,18 @@ pub fn Fallbacks.forget_near(edit self, pair: Pair) {
   claim if not before.any(earlier => earlier.pair.arrives_near(pair)) { identical(self, old self) }
 
   while @paths().find_where(kept => kept.pair.arrives_near(pair)) is some(at) {
+    decreases @size
+
+    @remove(at)
+  }
+}
+
+pub fn Fallbacks.forget_suspects(edit self, failures: Failures) {
+  spec before = (old self).paths()
+  claim every kept in @paths() { before.has(kept) and not failures.suspects(kept.pair) }
+  claim every earlier in before { failures.suspects(earlier.pair) or @paths().has(earlier) }
+
+  while @paths().find_where(kept => failures.suspects(kept.pair)) is some(at) {
     decreases @size
 
     @remove(at)
