@@ -1,8 +1,9 @@
 // Checks what the link does about a bad path, which answers probes and acknowledges no frame.
 import random
-import ./beamlink { Link, Options, Pair, Path }
+import ./beamlink { Link, Options, Outcome, Pair, Path }
 import ./beams
 import ./ideal { IdealRadio, path_at, run }
+import ./trials { Span, Tolerance }
 
 const a = path_at(3, 5, 30)
 const b = path_at(12, 20, 20)
@@ -33,6 +34,45 @@ test "when every path is bad, the link comes back as soon as one heals" {
   expect not run(edit link, edit radio, 100_000).has(:carried)
   radio.bad.retain(path => path != healed)
   expect carries_on(healed, edit link, edit radio, 300)
+}
+
+fn lost_in(outcomes: [Outcome]) -> Int { outcomes.count(outcome => outcome == :lost) }
+
+test "a bad path is tried only once in each wait, and is taken again when it has healed" {
+  var link = Link(), radio = IdealRadio { paths: [a, b], bad: [a] }
+  outcomes = run(edit link, edit radio, 100_000)
+  expect outcomes.count(outcome => outcome == :carried) >= 94_000
+  expect lost_in(outcomes) <= 30
+
+  radio.bad = []
+  expect carries_on(a, edit link, edit radio, 15_000)
+}
+
+test "a path that goes bad during a session spoils no later trial" {
+  var link = Link(), radio = IdealRadio { paths: [a, b] }
+  _ = run(edit link, edit radio, 20_000)
+  radio.bad = [a]
+  expect lost_in(run(edit link, edit radio, 100_000)) <= 33
+
+  trial = Span { start: 70_000, end: 120_000 }
+  expect not trials.is_spoiled(link.log, trial, Tolerance { longest: 20, total: 100 })
+}
+
+test "skipped slots don't count toward the wait" {
+  var link = Link(), radio = IdealRadio { paths: [a, b], bad: [a] }
+  _ = run(edit link, edit radio, 1000)
+  link.skip(1_000_000)
+  expect lost_in(run(edit link, edit radio, 8000)) == 0
+}
+
+test "an ordinary blockage starts no wait, even if only empty frames were acknowledged" {
+  var link = Link(), radio = IdealRadio { paths: [a, b] }
+  _ = run(edit link, edit radio, 20_000, each("frame", ""))
+  radio.paths = [b]
+  expect lost_in(run(edit link, edit radio, 5000)) == 3
+  radio.paths = [a, b]
+  expect carries_on(a, edit link, edit radio, 3000)
+  expect link.log.count(:lost) == 3
 }
 
 type PathCount = Int where 1 <= it <= 16
@@ -88,7 +128,7 @@ test "while every path is bad, none gets another turn until all the others have 
 
 test "a new path in a failed pair's wide pair gets its turn before any failed pair does" {
   var link = Link(), radio = IdealRadio { paths: [a, b], bad: [a, b] }
-  expect run(edit link, edit radio, 2 * 31).count(outcome => outcome == :lost) == 6
+  expect lost_in(run(edit link, edit radio, 2 * 31)) == 6
 
   beside_b = path_at(13, 22, 25)
   radio.paths.push(beside_b)
