@@ -135,3 +135,23 @@ test "a new path in a failed pair's wide pair gets its turn before any failed pa
   expect not run(edit link, edit radio, 100).has(:lost)
   expect link.path == beside_b
 }
+
+type Wait = Int where 0 <= it <= 4000
+
+test "wherever a bad path is, it's tried again after the caller's wait, and never before" (
+  wait: Wait,
+) {
+  // The first takes a search. The others are neighbors in the next wide pair, which tracking finds.
+  bad = each(path_at(20, 20, 30), path_at(8, 7, 30), path_at(7, 8, 30))
+  var link = Link(Options { retry_after: wait })
+  var radio = IdealRadio { paths: [path_at(7, 7, 20), bad], bad: [bad] }
+  expect lost_in(run(edit link, edit radio, 31)) == 3
+  for _ in 0..2 {
+    expect lost_in(run(edit link, edit radio, wait)) == 0
+
+    // A round of the search takes about 2,200 slots, and it may have just gone by.
+    deadline = link.log.end + 2400
+    while run(edit link, edit radio, 1) != [:lost] { expect link.log.end < deadline }
+    expect lost_in(run(edit link, edit radio, 2)) == 2
+  }
+}

@@ -37,6 +37,7 @@ pub port Radio {
 }
 
 pub type MissLimit = Int where it >= 1
+pub type StepCount = Int where it >= 0
 
 pub data Options {
   // The airtime budget. While the link is up, at most one slot in this many is a probe.
@@ -50,6 +51,10 @@ pub data Options {
 
   // The link moves to another pair only if it's stronger by more than this, so noise won't move it.
   switch_margin: u8 = 1,
+
+  // A pair has failed if the link moved to it, and went down with no frame acknowledged there. For
+  // this many steps after that, a link that's up doesn't swap to it. With 0, there's no wait.
+  retry_after: StepCount = 10_000,
 }
 
 type Chore =

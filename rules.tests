@@ -76,6 +76,34 @@ test "each outage tries the fallbacks by strength, and only then searches" (
   }
 }
 
+test "a link that's up never swaps to one of the latest 16 failed pairs during its wait" (
+  seed: Int,
+  period: SmallPeriod,
+  limit: SmallLimit,
+  wait: u16,
+) {
+  var link = Link(Options { probe_period: period, miss_limit: limit, retry_after: wait })
+  var radio = ErraticRadio { rng: random.new(seed) }
+  var failed = List<(Pair, Int)>(), is_acknowledged = false
+  for at in 0..10_000 {
+    before = link.path?.pair
+    _ = with Radio = edit radio { link.step("frame") }
+    if radio.calls[at] is :send(_, true) { is_acknowledged = true }
+    after = link.path?.pair
+    if after == before { continue }
+
+    if before is some(left) {
+      if after is some(taken) {
+        expect failed.last_items(16).all(((pair, step)) => pair != taken or at - step > wait)
+      } else if not is_acknowledged {
+        failed = failed.filter(((pair, _)) => pair != left) + [(left, at)]
+      }
+    }
+
+    is_acknowledged = false
+  }
+}
+
 test "the log has exactly the slots in which no frame was acknowledged" (
   seed: Int,
   period: SmallPeriod,
