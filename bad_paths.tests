@@ -2,7 +2,7 @@
 import random
 import ./beamlink { Link, Options, Outcome, Pair, Path }
 import ./beams
-import ./ideal { IdealRadio, path_at, run }
+import ./ideal { IdealRadio, path_at, run, times }
 import ./trials { Span, Tolerance }
 
 const a = path_at(3, 5, 30)
@@ -65,6 +65,13 @@ test "skipped slots don't count toward the wait" {
   expect lost_in(run(edit link, edit radio, 8000)) == 0
 }
 
+test "a shorter wait loses more frames, and gets back to a healed path sooner" {
+  var link = Link(Options { retry_after: 2000 }), radio = IdealRadio { paths: [a, b], bad: [a] }
+  expect lost_in(run(edit link, edit radio, 100_000)) <= 150
+  radio.bad = []
+  expect carries_on(a, edit link, edit radio, 5000)
+}
+
 test "an ordinary blockage starts no wait, even if only empty frames were acknowledged" {
   var link = Link(), radio = IdealRadio { paths: [a, b] }
   _ = run(edit link, edit radio, 20_000, each("frame", ""))
@@ -75,6 +82,50 @@ test "an ordinary blockage starts no wait, even if only empty frames were acknow
   expect link.log.count(:lost) == 3
 }
 
+test "after a blockage, a pair that's still waiting is taken only if there's no other" {
+  others = each([c][..], [])
+  var link = Link(), radio = IdealRadio { paths: [a, b], bad: [a] }
+  _ = run(edit link, edit radio, 5000)
+  expect link.fallbacks().is_empty()
+
+  radio = IdealRadio { paths: [a] + others }
+  expect carries_on(others.first() else a, edit link, edit radio, 60)
+}
+
+test "a failed pair that has carried a frame since is found at once, but waits to be swapped to" {
+  var link = Link(), radio = IdealRadio { paths: [a], bad: [a] }
+  _ = run(edit link, edit radio, 31)
+  radio.bad = []
+  expect carries_on(a, edit link, edit radio, 60)
+
+  radio.paths = []
+  _ = run(edit link, edit radio, 3)
+  radio.paths = [a, b]
+  expect run(edit link, edit radio, 28) == times(28, :search) and link.path == a
+
+  _ = run(edit link, edit radio, 1)
+  radio.paths = [b]
+  expect carries_on(b, edit link, edit radio, 60)
+  radio.paths = [a, b]
+  expect not carries_on(a, edit link, edit radio, 9000)
+  expect link.fallbacks() == [a]
+  expect carries_on(a, edit link, edit radio, 2000)
+}
+
+test "a turn of the head doesn't make a fallback of a failed pair" {
+  var link = Link(), radio = IdealRadio { paths: [a, b], bad: [a] }
+  _ = run(edit link, edit radio, 100)
+  beside_a = path_at(3, 4, 15)
+  radio.paths = [beside_a, b]
+  _ = run(edit link, edit radio, 5000)
+  expect link.fallbacks() == [beside_a]
+
+  radio.paths.push(path_at(12, 21, 25))
+  expect carries_on(path_at(12, 21, 25), edit link, edit radio, 200)
+  expect link.fallbacks().is_empty()
+}
+
+type Wait = Int where 0 <= it <= 4000
 type PathCount = Int where 1 <= it <= 16
 type Period = Int where 2 <= it <= 20
 type MissLimit = Int where 1 <= it <= 60
@@ -94,10 +145,11 @@ test "wherever the bad paths are, and whichever one heals, the link gets to it" 
   count: PathCount,
   period: Period,
   limit: MissLimit,
+  wait: Wait,
   heals_at: u16,
 ) {
   paths = scattered(count, seed)
-  var link = Link(Options { probe_period: period, miss_limit: limit })
+  var link = Link(Options { probe_period: period, miss_limit: limit, retry_after: wait })
   var radio = IdealRadio { paths, bad: paths }
   expect not run(edit link, edit radio, heals_at % 3000).has(:carried)
 
@@ -111,9 +163,11 @@ test "wherever the bad paths are, and whichever one heals, the link gets to it" 
 test "while every path is bad, none gets another turn until all the others have had one" (
   seed: Int,
   count: PathCount,
+  wait: Wait,
 ) {
   paths = scattered(count, seed)
-  var link = Link(), radio = IdealRadio { paths, bad: paths }, turns = List<Pair>()
+  var link = Link(Options { retry_after: wait }), radio = IdealRadio { paths, bad: paths }
+  var turns = List<Pair>()
   for _ in 0..2000 {
     was_up = link.is_up()
     _ = run(edit link, edit radio, 1)
@@ -135,8 +189,6 @@ test "a new path in a failed pair's wide pair gets its turn before any failed pa
   expect not run(edit link, edit radio, 100).has(:lost)
   expect link.path == beside_b
 }
-
-type Wait = Int where 0 <= it <= 4000
 
 test "wherever a bad path is, it's tried again after the caller's wait, and never before" (
   wait: Wait,

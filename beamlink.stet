@@ -37,7 +37,7 @@ pub port Radio {
 }
 
 pub type MissLimit = Int where it >= 1
-pub type StepCount = Int where it >= 0
+pub type StepCount = failures.StepCount
 
 pub data Options {
   // The airtime budget. While the link is up, at most one slot in this many is a probe.
@@ -129,7 +129,7 @@ pub fn Link.new(options: Options = Options {}) -> Link {
     search: Search(),
     candidate: none,
     spares: Fallbacks(),
-    failures: Failures(),
+    failures: Failures(options.retry_after),
     is_acknowledged: false,
     has_searched_all: false,
   }
@@ -279,6 +279,7 @@ pub fn Link.step(edit self, frame: [u8]) -> Outcome uses Radio {
       == if slot == old @log.end { some(result) } else { (old @log).outcome_at(slot) }
   }
 
+  @failures.begin_step()
   outcome = if @path is some(path) {
     if @sends_due > 0 { @send(path.pair, frame) } else { @keep_up(path) }
   } else {
@@ -322,7 +323,7 @@ fn Link.send(edit self, pair: Pair, frame: [u8]) -> Outcome {
     if not @is_acknowledged {
       @is_acknowledged = true
       @has_searched_all = false
-      @failures.acknowledge()
+      @failures.acknowledge(pair)
     }
 
     return if frame.is_empty() { :idle } else { :carried }
@@ -393,7 +394,7 @@ fn Link.track(edit self, current: Path, nudge: Nudge) {
   claim every Radio.probe(probed) returned reading {
     if reading is some(strength)
         and strength > current.strength + @options.switch_margin
-        and not @failures.suspects(probed) {
+        and @may_swap_to(probed) {
       @path == Path { pair: probed, strength }
     } else {
       @path == old @path and @fallbacks() == (old self).fallbacks()
@@ -477,7 +478,7 @@ fn Link.consider(edit self, current: Path, found: Path) {
   claim if (old self).has_fallbacks_apart() { @has_fallbacks_apart() }
 
   spec is_better = found.strength > current.strength + (old self).options.switch_margin
-    and not (old self).failures.suspects(found.pair)
+    and (old self).may_swap_to(found.pair)
   claim @path == if is_better { found } else { current }
 
   // Whichever of the two isn't used is kept in reserve, and no other fallback is lost for nothing.
@@ -509,8 +510,11 @@ fn Link.keep(edit self, current: Path, spare: Path) {
 }
 
 fn Link.prefers(self, other: Path, current: Path) -> Bool {
-  Int(other.strength) - current.strength > @options.switch_margin
-    and not @failures.suspects(other.pair)
+  Int(other.strength) - current.strength > @options.switch_margin and @may_swap_to(other.pair)
+}
+
+fn Link.may_swap_to(self, pair: Pair) -> Bool {
+  not @failures.is_waiting(pair) and not @failures.suspects(pair)
 }
 
 fn Link.advance_search(edit self) -> Path? {

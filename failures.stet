@@ -1,30 +1,60 @@
-// The pairs that have failed: the link moved to each, and went down with no frame acknowledged
-// there.
+// The pairs that have failed, which means that the link came up on one or swapped to it, and then
+// went down with no frame acknowledged there.
 
 import ./beams { Pair }
 
 // A search finds one path in each wide pair, so this is enough to give them all a turn.
 const capacity = 16
 
+pub type StepCount = Int where it >= 0
+
+// A pair's latest failure. It has healed if a frame has been acknowledged there since.
+data Failure { pair: Pair, step: StepCount, has_healed: Bool = false }
+
 pub type Failures {
-  pairs: List<Pair>,  // Oldest first.
+  retry_after: StepCount,
+  step: StepCount,       // The link's steps so far, which leave out skipped slots.
+  worked_at: StepCount,  // When the link last began to get frames through.
+  items: List<Failure>,  // Oldest first.
 }
 
-pub fn Failures.new() -> Failures { Failures { pairs: [] } }
+pub fn Failures.new(retry_after: StepCount = 0) -> Failures {
+  Failures { retry_after, step: 0, worked_at: 0, items: [] }
+}
+
+pub fn Failures.begin_step(edit self) { @step += 1 }
+
+// Whether this pair failed too lately for a link that's up to swap to it, even if it has healed.
+pub fn Failures.is_waiting(self, pair: Pair) -> Bool {
+  @items.any(failure => failure.pair == pair and @is_recent(failure))
+}
 
 // Whether this pair should be left alone while there's any other to try.
-pub fn Failures.suspects(self, pair: Pair) -> Bool { @pairs.has(pair) }
+pub fn Failures.suspects(self, pair: Pair) -> Bool {
+  @items.any(failure => failure.pair == pair and @is_suspect(failure))
+}
 
 // Orders beams by the latest failure of a suspect that they cover. It's 0 if they cover none.
 pub fn Failures.recency(self, beams: Pair) -> Int {
-  (@pairs.find_last_where(pair => beams.covers(pair)) else return 0) + 1
+  @items.last_where(failure => beams.covers(failure.pair) and @is_suspect(failure))?.step else 0
 }
 
 pub fn Failures.record(edit self, pair: Pair) {
-  @pairs.retain(other => other != pair)
-  if @pairs.size == capacity { _ = @pairs.remove(0) }
-  @pairs.push(pair)
+  @items.retain(failure => failure.pair != pair)
+  if @items.size == capacity { _ = @items.remove(0) }
+  @items.push(Failure { pair, step: @step })
 }
 
-// Takes note that a frame got through.
-pub fn Failures.acknowledge(edit self) { @pairs.clear() }
+// Takes note that frames have begun to get through on this pair.
+pub fn Failures.acknowledge(edit self, pair: Pair) {
+  @worked_at = @step
+  if @items.find_where(failure => failure.pair == pair) is some(at) { @items[at].has_healed = true }
+}
+
+fn Failures.is_recent(self, failure: Failure) -> Bool { @step - failure.step <= @retry_after }
+
+// However short the wait, a pair stays a suspect until some frame gets through. Otherwise a strong
+// one could take every turn.
+fn Failures.is_suspect(self, failure: Failure) -> Bool {
+  not failure.has_healed and (@is_recent(failure) or failure.step > @worked_at)
+}
