@@ -91,6 +91,8 @@ pub type Link {
 }
   claim 0 <= @sends_due < @options.probe_period
   claim 0 <= @misses < @options.miss_limit
+  claim @failures.retry_after == @options.retry_after
+  claim if @is_acknowledged { @path is not none }
 
   // Frames only ever go out on narrow beams, and every fallback was usable when it was measured.
   claim if @path is some(path) { path.pair.width == :narrow }
@@ -117,7 +119,7 @@ pub type Link {
 pub fn Link.new(options: Options = Options {}) -> Link {
   claim result.options == options and result.path is none and result.fallbacks().is_empty()
   claim result.misses == 0 and result.log.start == 0 and result.log.end == 0
-  claim result.has_fallbacks_apart()
+  claim result.has_fallbacks_apart() and result.failures.items.is_empty()
 
   Link {
     options,
@@ -136,6 +138,8 @@ pub fn Link.new(options: Options = Options {}) -> Link {
 }
 
 pub fn Link.is_up(self) -> Bool { @path is not none }
+
+spec fn Link.is_on(self, pair: Pair) -> Bool { @path is some(path) and path.pair == pair }
 
 // The paths that would be tried after a blockage, strongest first.
 pub fn Link.fallbacks(self) -> [Path] {
@@ -234,6 +238,25 @@ pub fn Link.step(edit self, frame: [u8]) -> Outcome uses Radio {
   claim if result == :upkeep and @path != old @path {
     every Radio.probe(pair) returned reading {
       reading is some(strength) and @path == Path { pair, strength }
+    }
+  }
+
+  // A pair has failed just when the link goes down with no frame acknowledged since it moved there.
+  claim @is_acknowledged
+    == (Radio.send returned some(_)
+      or (old @is_acknowledged and old @path is some(from) and @is_on(from.pair)))
+
+  claim @failures.step == old @failures.step + 1
+  claim if old @path is some(from) and @path is none and not old @is_acknowledged {
+    @failures.adds_to(old @failures, from.pair)
+  } else {
+    @failures.is_same_history(old @failures)
+  }
+
+  // It never gives up a path for a pair that failed within the last `retry_after` steps.
+  claim if old @path is some(from) and @path is some(to) and to.pair != from.pair {
+    every failure in old @failures.items {
+      failure.pair != to.pair or @failures.step - failure.step > @options.retry_after
     }
   }
 
@@ -374,6 +397,7 @@ fn Link.keep_up(edit self, current: Path) -> Outcome {
   claim result == :upkeep and @is_up()
   claim if @path == current { @accounts_for_all_but_one((old self).fallbacks()) }
   claim if (old self).has_fallbacks_apart() { @has_fallbacks_apart() }
+  claim @is_acknowledged == (old @is_acknowledged and @is_on(current.pair))
 
   chore = chore_for(@turn)
   @turn = (@turn + 1) % 16
@@ -425,6 +449,7 @@ fn Link.track(edit self, current: Path, nudge: Nudge) {
 
 fn Link.refresh(edit self, current: Path) {
   proved require @path == current
+  claim @is_acknowledged == (old @is_acknowledged and @is_on(current.pair))
   claim @accounts_for_all_but_one((old self).fallbacks())
 
   // A fallback is only given up on if it was the one that was probed.
@@ -441,6 +466,7 @@ fn Link.refresh(edit self, current: Path) {
 
 fn Link.survey(edit self, current: Path) {
   proved require @path == current
+  claim @is_acknowledged == (old @is_acknowledged and @is_on(current.pair))
   claim @accounts_for_all_but_one((old self).fallbacks())
   claim every spare in (old self).fallbacks() {
     Radio.probe(spare.pair) called or @accounts_for(spare)
@@ -463,6 +489,7 @@ fn Link.measure(edit self, current: Path, pair: Pair) {
   proved require not pair.is_neighbor_of(current.pair)
 
   claim @path is some(path) and (path == current or path.pair == pair)
+  claim @is_acknowledged == (old @is_acknowledged and @is_on(current.pair))
   claim every spare in (old self).fallbacks() { spare.pair == pair or @accounts_for(spare) }
 
   if @probe(pair) is some(strength) {

@@ -9,17 +9,19 @@ const capacity = 16
 pub type StepCount = Int where it >= 0
 
 // A pair's latest failure. It has healed if a frame has been acknowledged there since.
-data Failure { pair: Pair, step: StepCount, has_healed: Bool = false }
+pub data Failure { pair: Pair, step: Size, has_healed: Bool = false }
 
 pub type Failures {
-  retry_after: StepCount,
-  step: StepCount,       // The link's steps so far, which leave out skipped slots.
-  worked_at: StepCount,  // When the link last began to get frames through.
-  items: List<Failure>,  // Oldest first.
+  pub readonly retry_after: StepCount,
+  pub readonly step: Size,            // The link's steps so far, which leave out skipped slots.
+  pub readonly items: List<Failure>,  // Oldest first.
+  worked_at: Size,                    // When the link last began to get frames through.
 }
+  claim @items.size <= capacity
+  claim @worked_at <= @step
 
 pub fn Failures.new(retry_after: StepCount = 0) -> Failures {
-  Failures { retry_after, step: 0, worked_at: 0, items: [] }
+  Failures { retry_after, step: 0, items: [], worked_at: 0 }
 }
 
 pub fn Failures.begin_step(edit self) { @step += 1 }
@@ -39,7 +41,23 @@ pub fn Failures.recency(self, beams: Pair) -> Int {
   @items.last_where(failure => beams.covers(failure.pair) and @is_suspect(failure))?.step else 0
 }
 
+// Whether these are the earlier failures and one more, of this pair in this step. Only the latest
+// 16 pairs are kept.
+pub spec fn Failures.adds_to(self, earlier: Failures, pair: Pair) -> Bool {
+  @items
+    == earlier.items.filter(other => other.pair != pair).last_items(15)
+      + [Failure { pair, step: @step }]
+}
+
+// Whether these are the same pairs, and each failed in the same step.
+pub spec fn Failures.is_same_history(self, earlier: Failures) -> Bool {
+  @items.size == earlier.items.size
+    and every i, was in earlier.items { @items[i].pair == was.pair and @items[i].step == was.step }
+}
+
 pub fn Failures.record(edit self, pair: Pair) {
+  claim @adds_to(old self, pair)
+
   @items.retain(failure => failure.pair != pair)
   if @items.size == capacity { _ = @items.remove(0) }
   @items.push(Failure { pair, step: @step })
@@ -47,6 +65,8 @@ pub fn Failures.record(edit self, pair: Pair) {
 
 // Takes note that frames have begun to get through on this pair.
 pub fn Failures.acknowledge(edit self, pair: Pair) {
+  claim @is_same_history(old self)
+
   @worked_at = @step
   if @items.find_where(failure => failure.pair == pair) is some(at) { @items[at].has_healed = true }
 }
