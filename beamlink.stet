@@ -92,7 +92,11 @@ pub type Link {
   claim 0 <= @sends_due < @options.probe_period
   claim 0 <= @misses < @options.miss_limit
   claim @failures.retry_after == @options.retry_after
-  claim if @is_acknowledged { @path is not none }
+  claim if @is_acknowledged {
+    @path is not none
+      and not @has_searched_all
+      and every failure in @failures.items { failure.step <= @failures.worked_at }
+  }
 
   // Frames only ever go out on narrow beams, and every fallback was usable when it was measured.
   claim if @path is some(path) { path.pair.width == :narrow }
@@ -105,6 +109,11 @@ pub type Link {
   // This isn't a claim on the type, since it's false for a moment while the link follows a turn.
   claim every pub method {
     if (old self).has_fallbacks_apart() { @has_fallbacks_apart() }
+  }
+
+  // A pair that fails was the one in use, so it can't have been a fallback too.
+  claim every pub method {
+    if (old self).has_fallbacks_apart() and (old self).trusts_fallbacks() { @trusts_fallbacks() }
   }
 
   // Only a step can use the radio, or change anything but the log. So no other call, even one
@@ -157,6 +166,10 @@ pub spec fn Link.has_fallbacks_apart(self) -> Bool {
   } else {
     true
   }
+}
+
+spec fn Link.trusts_fallbacks(self) -> Bool {
+  every spare in @fallbacks() { not @failures.suspects(spare.pair) }
 }
 
 // Whether the link has done right by a path that it knows of and isn't using. It has to be a
@@ -260,6 +273,15 @@ pub fn Link.step(edit self, frame: [u8]) -> Outcome uses Radio {
     }
   }
 
+  // It comes up on a suspect only after a search has run to the end of its round.
+  claim if result == :search and @path is some(path) and @failures.suspects(path.pair) {
+    old @has_searched_all
+  }
+
+  claim if @has_searched_all and not old @has_searched_all {
+    result == :search and @search.is_between_rounds()
+  }
+
   // However the link comes to move to a neighbor at the headset, the fallbacks turn with it.
   claim if old @path is some(from) and @path is some(to) {
     every nudge: Nudge {
@@ -337,7 +359,10 @@ pub fn Link.take_log(edit self) -> SlotLog {
 }
 
 fn Link.send(edit self, pair: Pair, frame: [u8]) -> Outcome {
-  proved require @sends_due > 0 and pair.width == :narrow
+  proved require @sends_due > 0 and pair.width == :narrow and @is_on(pair)
+  claim if (old self).has_fallbacks_apart() and (old self).trusts_fallbacks() {
+    @trusts_fallbacks()
+  }
 
   @sends_due -= 1
   if Radio.send(pair, frame) is some(strength) {
@@ -369,6 +394,9 @@ fn Link.send(edit self, pair: Pair, frame: [u8]) -> Outcome {
 
 // Spends a slot on getting the link up again. Each fallback gets one try, and then is forgotten.
 fn Link.recover(edit self) -> Outcome {
+  proved require not @is_up()
+  claim if (old self).trusts_fallbacks() { @trusts_fallbacks() }
+
   if @spares.take_strongest() is some(spare) {
     if @probe(spare.pair) is some(strength) { @connect(Path { pair: spare.pair, strength }) }
     return :fallback
@@ -397,6 +425,7 @@ fn Link.keep_up(edit self, current: Path) -> Outcome {
   claim result == :upkeep and @is_up()
   claim if @path == current { @accounts_for_all_but_one((old self).fallbacks()) }
   claim if (old self).has_fallbacks_apart() { @has_fallbacks_apart() }
+  claim if (old self).trusts_fallbacks() { @trusts_fallbacks() }
   claim @is_acknowledged == (old @is_acknowledged and @is_on(current.pair))
 
   chore = chore_for(@turn)
@@ -412,6 +441,7 @@ fn Link.keep_up(edit self, current: Path) -> Outcome {
 
 fn Link.track(edit self, current: Path, nudge: Nudge) {
   proved require @path == current
+  claim if (old self).trusts_fallbacks() { @trusts_fallbacks() }
 
   // The link moves just when the neighbor is stronger by more than the margin, and hasn't failed.
   claim Radio.probe(current.pair.nudged(nudge)) called
@@ -449,6 +479,7 @@ fn Link.track(edit self, current: Path, nudge: Nudge) {
 
 fn Link.refresh(edit self, current: Path) {
   proved require @path == current
+  claim if (old self).trusts_fallbacks() { @trusts_fallbacks() }
   claim @is_acknowledged == (old @is_acknowledged and @is_on(current.pair))
   claim @accounts_for_all_but_one((old self).fallbacks())
 
@@ -466,6 +497,7 @@ fn Link.refresh(edit self, current: Path) {
 
 fn Link.survey(edit self, current: Path) {
   proved require @path == current
+  claim if (old self).trusts_fallbacks() { @trusts_fallbacks() }
   claim @is_acknowledged == (old @is_acknowledged and @is_on(current.pair))
   claim @accounts_for_all_but_one((old self).fallbacks())
   claim every spare in (old self).fallbacks() {
@@ -489,6 +521,7 @@ fn Link.measure(edit self, current: Path, pair: Pair) {
   proved require not pair.is_neighbor_of(current.pair)
 
   claim @path is some(path) and (path == current or path.pair == pair)
+  claim if (old self).trusts_fallbacks() { @trusts_fallbacks() }
   claim @is_acknowledged == (old @is_acknowledged and @is_on(current.pair))
   claim every spare in (old self).fallbacks() { spare.pair == pair or @accounts_for(spare) }
 
@@ -502,6 +535,7 @@ fn Link.measure(edit self, current: Path, pair: Pair) {
 // Takes in a new measurement of a narrow pair, which may be swapped in or kept as a fallback.
 fn Link.consider(edit self, current: Path, found: Path) {
   proved require @path == current and found.pair.width == :narrow
+  claim if (old self).trusts_fallbacks() { @trusts_fallbacks() }
   claim if (old self).has_fallbacks_apart() { @has_fallbacks_apart() }
 
   spec is_better = found.strength > current.strength + (old self).options.switch_margin
@@ -528,6 +562,7 @@ fn Link.switch(edit self, from: Path, to: Path) {
 
 fn Link.keep(edit self, current: Path, spare: Path) {
   proved require spare.pair.width == :narrow
+  claim if (old self).trusts_fallbacks() { @trusts_fallbacks() }
 
   if spare.strength >= @options.usable
       and not spare.pair.arrives_near(current.pair)
@@ -541,6 +576,13 @@ fn Link.prefers(self, other: Path, current: Path) -> Bool {
 }
 
 fn Link.may_swap_to(self, pair: Pair) -> Bool {
+  // While frames get through, nothing but the wait holds a pair back.
+  claim if @is_acknowledged {
+    result == every failure in @failures.items {
+      failure.pair != pair or @failures.step - failure.step > @options.retry_after
+    }
+  }
+
   not @failures.is_waiting(pair) and not @failures.suspects(pair)
 }
 

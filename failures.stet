@@ -15,16 +15,20 @@ pub type Failures {
   pub readonly retry_after: StepCount,
   pub readonly step: Size,            // The link's steps so far, which leave out skipped slots.
   pub readonly items: List<Failure>,  // Oldest first.
-  worked_at: Size,                    // When the link last began to get frames through.
+  pub readonly worked_at: Size,       // When the link last began to get frames through.
 }
   claim @items.size <= capacity
-  claim @worked_at <= @step
+  claim @worked_at <= @step and every failure in @items { failure.step <= @step }
 
 pub fn Failures.new(retry_after: StepCount = 0) -> Failures {
   Failures { retry_after, step: 0, items: [], worked_at: 0 }
 }
 
-pub fn Failures.begin_step(edit self) { @step += 1 }
+pub fn Failures.begin_step(edit self) {
+  claim every pair: Pair { (old self).suspects(pair) or not @suspects(pair) }
+
+  @step += 1
+}
 
 // Whether this pair failed too lately for a link that's up to swap to it, even if it has healed.
 pub fn Failures.is_waiting(self, pair: Pair) -> Bool {
@@ -33,6 +37,10 @@ pub fn Failures.is_waiting(self, pair: Pair) -> Bool {
 
 // Whether this pair should be left alone while there's any other to try.
 pub fn Failures.suspects(self, pair: Pair) -> Bool {
+  claim if result {
+    any failure in @items { failure.pair == pair and not failure.has_healed }
+  }
+
   @items.any(failure => failure.pair == pair and @is_suspect(failure))
 }
 
@@ -57,6 +65,11 @@ pub spec fn Failures.is_same_history(self, earlier: Failures) -> Bool {
 
 pub fn Failures.record(edit self, pair: Pair) {
   claim @adds_to(old self, pair)
+  claim every other: Pair {
+    other == pair or (old self).suspects(other) or not @suspects(other)
+  }
+
+  claim @suspects(pair)
 
   @items.retain(failure => failure.pair != pair)
   if @items.size == capacity { _ = @items.remove(0) }
@@ -66,6 +79,7 @@ pub fn Failures.record(edit self, pair: Pair) {
 // Takes note that frames have begun to get through on this pair.
 pub fn Failures.acknowledge(edit self, pair: Pair) {
   claim @is_same_history(old self)
+  claim every other: Pair { (old self).suspects(other) or not @suspects(other) }
 
   @worked_at = @step
   if @items.find_where(failure => failure.pair == pair) is some(at) { @items[at].has_healed = true }
