@@ -173,7 +173,7 @@ spec fn Link.trusts_fallbacks(self) -> Bool {
 }
 
 // Whether the link has done right by a path that it knows of and isn't using. It has to be a
-// fallback, unless it's too weak, it has failed, it arrives beside the one in use, or the others
+// fallback, unless it's too weak, it's a suspect, it arrives beside the one in use, or the others
 // make it needless.
 pub spec fn Link.accounts_for(self, other: Path) -> Bool {
   other.strength < @options.usable
@@ -443,7 +443,7 @@ fn Link.track(edit self, current: Path, nudge: Nudge) {
   proved require @path == current
   claim if (old self).trusts_fallbacks() { @trusts_fallbacks() }
 
-  // The link moves just when the neighbor is stronger by more than the margin, and hasn't failed.
+  // The link moves just when the neighbor is stronger by more than the margin, and needn't wait.
   claim Radio.probe(current.pair.nudged(nudge)) called
   claim every Radio.probe(probed) returned reading {
     if reading is some(strength)

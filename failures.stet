@@ -1,5 +1,8 @@
 // The pairs that have failed, which means that the link came up on one or swapped to it, and then
 // went down with no frame acknowledged there.
+//
+// A failed pair is a suspect, to be left alone while there's any other to try, until it carries a
+// frame or its wait is over.
 
 import ./beams { Pair }
 
@@ -35,7 +38,6 @@ pub fn Failures.is_waiting(self, pair: Pair) -> Bool {
   @items.any(failure => failure.pair == pair and @is_recent(failure))
 }
 
-// Whether this pair should be left alone while there's any other to try.
 pub fn Failures.suspects(self, pair: Pair) -> Bool {
   claim if result {
     any failure in @items { failure.pair == pair and not failure.has_healed }
