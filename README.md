@@ -32,12 +32,12 @@ fn main() {
 }
 ```
 
-demo/main.stet runs twelve trials, and shows where the airtime went. Build it with `stet build demo/main.stet -o tmp/demo`, and run `tmp/demo`. For real hardware, provide the `Radio` port's two operations, `probe` and `send`.
+demo/main.stet runs twelve trials, and shows where the airtime went. Build it with `stet build demo/main.stet -o tmp/demo`, and run `tmp/demo`. For real hardware, provide the `Radio` port's two operations, `probe` and `send`. Your radio has to hear probes about 24 dB below `usable`, since a path is found only if its wide beams can be heard.
 
 ## Calls
 | Call | What it does |
 |-|-|
-| `Link(options)` | Makes a link. `Options` sets the budget (one probe in 20 slots), the weakest usable signal (8 dB), how many lost frames in a row mean a blockage (3), and the margin for changing beams (1 dB). |
+| `Link(options)` | Makes a link. `Options` sets the budget (one probe in 20 slots), the weakest usable signal (8 dB), how many lost frames in a row mean a blockage (3), the margin for changing beams (1 dB), and `retry_after`, the wait before swapping to a pair that has failed (10,000 steps, or 0 for none). |
 | `link.step(frame)` | Runs one slot, which sends the frame or probes. Returns the slot's outcome. With nothing to send, pass an empty frame. |
 | `link.skip(count)` | Logs slots that you missed, so that slot numbers keep time with your clock. |
 | `link.path`, `link.fallbacks()` | The beams in use, and those in reserve. |
@@ -53,6 +53,14 @@ Each end has 4 wide beams, which halve three times into 32 narrow ones. A search
 
 In a simulated hour of walking (bench/main.stet), probes took 5.04% of the airtime. A blockage costs 4 slots if the first fallback works, and about 31 if it takes a search, as about four in ten do. The link's own work takes about 5 ns a slot, and that hour's log had about 7,000 entries. Idle slots between probes need entries of their own, so a link that's mostly idle logs two entries for each probe.
 
+### Pairs that carry no frames
+A pair can answer probes and still carry nothing, as when interference hits only frames. It has *failed* if the link comes up on it or swaps to it, and then goes down with no frame acknowledged there, not even an empty one. Losing a pair after an acknowledgment is an ordinary blockage.
+
+- A link that's up doesn't swap to a pair that failed within the last `retry_after` steps. Skipped slots don't count. After that wait it's like any other pair, so trying one that's still bad costs three frames each time.
+- A failed pair is a *suspect* until it carries a frame, or until its wait is over and another pair has carried one. A link that's down tries every other usable pair that a full search finds before any suspect. If they all fail, it keeps trying them in turn, at 31 slots each.
+
+The link remembers only the latest 16 failed pairs. And it's the pair of beams that's remembered, so a wearer who moves may meet the same bad path sooner, on another pair. A good path that shares its wide pair with a failed one may stay hidden.
+
 ## What's proved
 These hold for any options and whatever the radio answers, provided that it returns and doesn't call the Radio port itself.
 
@@ -63,12 +71,17 @@ These hold for any options and whatever the radio answers, provided that it retu
 
 **Beams**
 - Frames go out on the path in use, which is always a narrow pair. Every acknowledgment updates its strength, even that of an empty frame.
-- The link comes up only on a path that reaches `usable`. While it's up, it moves only to one that it has measured in that very slot as stronger by more than `switch_margin`. A neighbor that's tracked and measures that much is always taken. Which pairs get probed, and what a search makes of its readings, is only tested.
+- The link comes up only on a path that reaches `usable`. While it's up, it moves only to one that it has measured in that very slot as stronger by more than `switch_margin`. A neighbor that's tracked and measures that much is always taken, unless it's a suspect or in its wait. Which pairs get probed, and what a search makes of its readings, is only tested.
+
+**Failed pairs**
+- A pair is remembered as failed just when the link goes down on it with no frame acknowledged since it moved there. It's forgotten only when 16 other pairs have failed since.
+- A link that's up never swaps to a remembered pair that failed within the last `retry_after` steps, and skipped slots don't count. Once a frame has got through on the pair in use, no older failure rules out a swap.
+- A suspect is never a fallback, and the link comes up on one only if a search has ended a round since a frame last got through. Only a remembered pair can be a suspect, and each is one when it fails. How long it stays one, and where a round ends, are only tested.
 
 **Fallbacks**
 - After a blockage, the fallbacks are probed one by one, strongest first by their remembered strength, until one is usable. No search begins while one is left.
 - Each is a narrow pair whose remembered strength reaches `usable`. None arrives within two directions of another, or of the path in use.
-- Whenever the link moves to a neighbor at the headset, they turn with it.
+- Whenever the link moves to a neighbor at the headset, they turn with it. One that turns onto a suspect is dropped.
 - Sending a frame, or losing one, forgets no fallback. A routine probe that leaves the path alone gives up on one at most, apart from any that give way to one that's at least as strong.
 
 **The log and trials**
@@ -80,6 +93,7 @@ These hold for any options and whatever the radio answers, provided that it retu
 
 ## What's only tested
 - That the search finds a good pair (against trying all 1,024), returns a pair that it really measured, and ends each round within 208 probes.
+- That bad paths are tried in turn, that the link gets to one that works or heals among up to 16, and that it goes back to a stronger one after the wait. With the direct path jammed in the simulated lab, it settles on a reflection.
 - That tracking keeps up with a turning head, and that reflections are found, followed from beam to beam, and worth having. The proofs cover the decision to keep a path, but not that every path which is measured gets that far.
 - That the link is never down for more than 21 ms while some pair is clearly usable, on simulated walks in five rooms.
 - That all probing together, with the link up or down, stays near 5% in the three of those rooms that reflect well. In a long corridor or a padded room there's often no path at all, and every slot is then a probe. In the corridor, that came to about a fifth of the airtime.
