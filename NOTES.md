@@ -9,6 +9,9 @@
 6. As I walk, turn and raise an arm, the link stays with me, and wherever there's a usable path, searching takes a small share of all the airtime.
 7. A pair that carries no frames never keeps me off a working path that the search can find, within the limits that README.md gives.
 8. My link never gives up a working path for a pair that it remembers as having failed within `retry_after` steps.
+9. A record gives back every slot's outcome and every trial just as I saved them, however I divided the session into pieces.
+10. A record that's cut short, damaged or missing a piece never makes a trial look cleaner than it was. Each row is either as in the whole record, `unknown`, or absent.
+11. A changed byte in a record is always noticed, and no input, even forged, can crash or hang the reading or the table.
 
 ## Other rules
 - The airtime budget is one slot in any 20 in a row, unless the caller changes it. Unused probes aren't saved up, since a burst of them would itself stall the picture.
@@ -30,3 +33,8 @@
 - Even with a `retry_after` of 0, a failed pair stays a suspect until a frame gets through on some pair. Until then, a link that has come up on another pair doesn't swap to it.
 - Skipped slots count as an interruption, and earn no probes. Idle slots don't count as one, and do earn probes.
 - An interruption that crosses the start or end of a trial counts only for the part that's inside.
+- Joining looks only at slot numbers, so logs from different links, even with different options, join if one starts where the other ends.
+- A piece that's damaged counts as unreadable, whether or not it would have followed on. So does one with a good checksum that holds something which saving never writes.
+- A piece with an empty log follows on from itself, so appending it twice gives its trials twice.
+- A trial of no slots is `keep` if it's within the log or at either end of it, and `unknown` elsewhere.
+- Names go into the table as they are, even one that a spreadsheet would take for a formula.
