@@ -22,6 +22,7 @@ pub type Strength = beams.Strength
 pub type Width = beams.Width
 
 pub type Gap = slot_log.Gap
+pub type NotAdjacent = slot_log.NotAdjacent
 pub type Outcome = slot_log.Outcome
 pub type Period = slot_log.Period
 pub type SlotLog = slot_log.SlotLog

@@ -83,6 +83,39 @@ pub fn record_skipped(edit log: SlotLog, count: u32) {
   add(edit log.gaps, Gap { first, last: log.end - 1, stride: 1, outcome: :skipped })
 }
 
+// The later log doesn't start at the slot where the earlier one ends.
+pub data NotAdjacent { earlier_end: Int, later_start: Int }
+
+NotAdjacent is Shown {
+  fn text(self) -> Text {
+    "a log that ends at slot {@earlier_end} can't be joined to one that starts at {@later_start}"
+  }
+}
+
+// Adds a log that starts where this one ends, as if this one had never been taken.
+pub fn SlotLog.join(edit self, later: SlotLog) fails NotAdjacent {
+  claim succeeds == (later.start == old @end)
+  claim if fails { identical(self, old self) }
+  claim if succeeds { @start == old @start and @end == later.end }
+  claim if succeeds {
+    every slot: Int {
+      every listed: Outcome {
+        @lists(slot, listed) == ((old self).lists(slot, listed) or later.lists(slot, listed))
+      }
+    }
+  }
+
+  if later.start != @end {
+    fail NotAdjacent { earlier_end: @end, later_start: later.start }
+  }
+
+  @end = later.end
+  if later.gaps.first() is some(first) {
+    add(edit @gaps, first)
+    @gaps.extend(later.gaps[1..])
+  }
+}
+
 fn add(edit gaps: List<Gap>, gap: Gap) {
   if edit gaps.last() is some(latest) and gap.continues(latest) {
     latest.last = gap.last

@@ -1,4 +1,5 @@
 import ./sample_logs { Entry, log_and_list }
+import ./sample_session { first_log, second_log, whole_log }
 
 test "the log agrees with a plain list of slots" (start: u8, entries: List<Entry>) {
   (log, list) = log_and_list(start, entries)
@@ -16,4 +17,30 @@ test "steady upkeep takes one entry, and so does a run of losses" {
     Gap { first: 24, last: 26, stride: 1, outcome: :lost },
     Gap { first: 27, last: 29, stride: 1, outcome: :skipped },
   ]
+}
+
+test "a session's two logs join into the one that was never taken" {
+  var log = first_log()
+  log.join(second_log())
+  whole = whole_log()
+  expect (log.start, log.end, log.gaps) == (0, 2000, whole.gaps)
+  for slot in -1..=2000 { expect log.outcome_at(slot) == whole.outcome_at(slot) }
+}
+
+test "logs that are out of order, overlap or leave a hole aren't joined" {
+  (earlier, later) = each(
+    (second_log(), first_log()),
+    (first_log(), first_log()),
+    (first_log(), starting_at(1014, 20)),
+    (first_log(), starting_at(1016, 20)),
+  )
+  var log = copy earlier
+  expect log.join(later) fails NotAdjacent { .. }
+  expect log == earlier
+}
+
+test "wherever a log was taken, joining undoes it" (start: u8, a: List<Entry>, b: List<Entry>) {
+  var (log, _) = log_and_list(start, a)
+  log.join(log_and_list(log.end, b).0)
+  expect log == log_and_list(start, a + b).0
 }

@@ -1,4 +1,5 @@
 import ./sample_logs { Entry, log_and_list }
+import ./sample_session { first_log, second_log }
 
 // The plain version, which looks at every slot.
 fn runs_in(slots: [Outcome], trial: Span) -> List<Span> {
@@ -80,4 +81,15 @@ test "a trial that the log doesn't cover is never called clean" {
   (log, _) = log_and_list(10, [:slots(:carried, 4)])
   trial = each(Span { start: 9, end: 12 }, Span { start: 12, end: 15 }, Span { start: 12, end: 11 })
   expect is_spoiled(log, trial, Tolerance { longest: 9, total: 9 }) fails NotLogged { .. }
+}
+
+test "an interruption across the seam of two logs is one interruption" {
+  tolerance = Tolerance { longest: 20, total: 100 }
+  var log = first_log()
+  expect not is_spoiled(log, Span { start: 500, end: 1015 }, tolerance)
+  expect not is_spoiled(second_log(), Span { start: 1015, end: 1500 }, tolerance)
+
+  log.join(second_log())
+  expect interruptions(log, Span { start: 500, end: 1500 }) == [Span { start: 1000, end: 1025 }]
+  expect is_spoiled(log, Span { start: 500, end: 1500 }, tolerance)
 }
