@@ -33,7 +33,7 @@ pub type SlotLog {
   claim every gap in @gaps {
     @start <= gap.first and gap.last < @end and gap.outcome != :carried
   }
-  claim every gap in @gaps { gap.outcome == :upkeep or gap.stride == 1 }
+  claim every gap in @gaps { (gap.outcome == :upkeep) == (gap.stride > 1) }
   claim every j in 0..@gaps.size {
     every i in 0..j { @gaps[i].last < @gaps[j].first }
   }
@@ -47,6 +47,29 @@ pub fn starting_at(start: Int, upkeep_period: Period) -> SlotLog {
   require start >= 0
 
   SlotLog { start, end: start, gaps: [], upkeep_period }
+}
+
+// What a log is made of, in a form that can be saved. It needn't make a valid log.
+pub data Parts { start: Int, end: Int, gaps: List<Gap>, upkeep_period: Period }
+
+pub fn to_parts(log: SlotLog) -> Parts {
+  Parts { start: log.start, end: log.end, gaps: log.gaps, upkeep_period: log.upkeep_period }
+}
+
+// Returns none unless the parts keep all of a log's rules. Among them is that upkeep is never every
+// slot of a gap: callers step through upkeep slot by slot, and a forged gap could last for ever.
+pub fn from_parts(take parts: Parts) -> SlotLog? {
+  Parts { start, end, gaps, upkeep_period } = take parts
+  if not (0 <= start <= end) { return none }
+
+  var next_free = start
+  for gap in gaps {
+    if gap.first < next_free or gap.last >= end or gap.outcome == :carried { return none }
+    if (gap.outcome == :upkeep) != (gap.stride > 1) { return none }
+    next_free = gap.last + 1
+  }
+
+  SlotLog { start, end, gaps, upkeep_period }
 }
 
 // Adds the next slot.

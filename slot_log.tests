@@ -44,3 +44,30 @@ test "wherever a log was taken, joining undoes it" (start: u8, a: List<Entry>, b
   log.join(log_and_list(log.end, b).0)
   expect log == log_and_list(start, a + b).0
 }
+
+test "a log's parts make the same log" (start: u8, entries: List<Entry>) {
+  (log, _) = log_and_list(start, entries)
+  expect from_parts(to_parts(log)) == log
+}
+
+fn run_of(outcome: Outcome, first: Int, last: Int) -> Gap {
+  Gap { first, last, stride: 1, outcome }
+}
+
+test "parts that break a rule make no log" {
+  good = Parts { start: 10, end: 20, gaps: [run_of(:lost, 10, 19)], upkeep_period: 3 }
+  expect from_parts(good) is not none
+
+  bad = each(
+    Parts { ..good, start: -1 },
+    Parts { ..good, start: 21, gaps: [] },
+    Parts { ..good, start: 11 },
+    Parts { ..good, end: 19 },
+    Parts { ..good, gaps: [run_of(:lost, 10, 12), run_of(:idle, 12, 13)] },
+    Parts { ..good, gaps: [run_of(:lost, 15, 16), run_of(:idle, 12, 13)] },
+    Parts { ..good, gaps: [run_of(:carried, 10, 19)] },
+    Parts { ..good, gaps: [run_of(:upkeep, 10, 19)] },
+    Parts { ..good, gaps: [Gap { first: 10, last: 18, stride: 2, outcome: :lost }] },
+  )
+  expect from_parts(bad) is none
+}
