@@ -2,6 +2,12 @@
 // and runs 975 steps. The frames in slots 1700 and 1701 are lost.
 import ./beamlink { Link, SlotLog }
 import ./ideal { IdealRadio, path_at, run }
+import ./pieces { Trial }
+import ./trials { Span }
+
+pub fn trial_at(name: Str, start: Int, end: Int) -> Trial {
+  Trial { name, span: Span { start, end } }
+}
 
 // The log of slots 0 up to 1015.
 pub fn first_log() -> SlotLog { after_first_half().0.log }

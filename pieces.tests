@@ -1,0 +1,50 @@
+import ./sample_logs { Entry, log_and_list }
+import ./sample_session { first_log, trial_at }
+import ./slot_log { Gap, Parts }
+
+test "a piece gives back what was saved" (
+  name: Text,
+  slot_micros: SlotMicros,
+  start: u32,
+  entries: List<Entry>,
+  named: List<(Text, Size, Size)>,
+) {
+  (log, _) = log_and_list(start, entries)
+  trials = named.map(((trial, from, length)) => trial_at(trial, from, from + length))
+  piece = encode(name, slot_micros, log, trials)
+  expect decode(piece)
+    == Piece { part: Session { name, slot_micros, log, trials }, size: piece.size }
+}
+
+test "any name reads back unchanged, and trials may share one" {
+  name = each("two\nlines", "", "Küche")
+  trials = [trial_at(name, 0, 5), trial_at(name, 0, Int.max_value())]
+  part = (decode(encode(name, 100, first_log(), trials)) else panic("unreadable")).part
+  expect part.name == name and part.trials == trials
+}
+
+test "a slot's length has to be from 1 to 1,000,000 microseconds" {
+  expect encode("P07", each(1, 1_000_000), first_log(), []) succeeds
+  expect encode("P07", each(0, 1_000_001, -1), first_log(), []) fails :bad_slot_length(_)
+}
+
+test "a trial can't start below slot 0, or end before it starts" {
+  trials = [trial_at("fine", 0, 0), each(trial_at("bad", 10, 9), trial_at("bad", -1, 5))]
+  expect encode("P07", 100, first_log(), trials) fails :bad_trial(Trial { name: "bad", .. })
+}
+
+test "a forged piece is unreadable if it holds what saving never writes" {
+  log = Parts { start: 0, end: 1 << 62, gaps: [], upkeep_period: 20 }
+  trial = SavedTrial { session: "P07", name: "maze", start: 0, end: 5 }
+  good = Contents { session: "P07", slot_micros: 100, log, trials: [trial] }
+  expect decode(envelope.wrap(bytes.encode(good))) is not none
+
+  endless_upkeep = Gap { first: 0, last: 1 << 61, stride: 1, outcome: :upkeep }
+  bad = each(
+    Contents { ..good, trials: [SavedTrial { ..trial, start: Int.min_value() }] },
+    Contents { ..good, trials: [SavedTrial { ..trial, start: 6 }] },
+    Contents { ..good, trials: [SavedTrial { ..trial, session: "" }] },
+    Contents { ..good, log: Parts { ..log, gaps: [endless_upkeep] } },
+  )
+  expect decode(envelope.wrap(bytes.encode(bad))) is none
+}
