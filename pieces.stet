@@ -31,6 +31,14 @@ pub type Session {
 }
   claim every trial in @trials { 0 <= trial.span.start <= trial.span.end }
 
+// Adds the next part of a session. Returns false, and changes nothing, if it doesn't follow on.
+pub fn extend(edit session: Session, next: Session) -> Bool {
+  if next.name != session.name or next.slot_micros != session.slot_micros { return false }
+  session.log.join(next.log) catch _ { return false }
+  session.trials.extend(next.trials)
+  true
+}
+
 // What's in a piece's envelope. README.md describes it, and saved records depend on it.
 data Contents is Bytes {
   session: Text,

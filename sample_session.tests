@@ -3,6 +3,7 @@
 import ./beamlink { Link, SlotLog }
 import ./ideal { IdealRadio, path_at, run }
 import ./pieces { Trial }
+import ./records
 import ./trials { Span }
 
 pub fn trial_at(name: Str, start: Int, end: Int) -> Trial {
@@ -25,6 +26,18 @@ pub fn whole_log() -> SlotLog {
   var (link, radio) = after_first_half()
   run_second_half(edit link, edit radio)
   link.log
+}
+
+pub fn first_piece() -> List<u8> {
+  records.save("P07", 100, first_log(), [
+    trial_at("warm-up", 0, 500),
+    trial_at("maze 1", 500, 1500),
+  ])
+}
+
+pub fn second_piece(session: Str = "P07", slot_micros: Int = 100) -> List<u8> {
+  trials = [trial_at("maze 2", 1500, 2000), trial_at("late", 1900, 2100)]
+  records.save(session, slot_micros, second_log(), trials)
 }
 
 fn after_first_half() -> (Link, IdealRadio) {
