@@ -6,7 +6,7 @@ pub module
 must only panic explicitly
 
 import ./records { Reading, SlotMicros }
-import ./tallies
+import ./tallies { LogIndex }
 import ./trials { Tolerance }
 
 const header =
@@ -19,13 +19,15 @@ pub fn csv(reading: Reading, tolerance: Tolerance) -> Text {
   var text: Text = header
   session = reading.session else return text
   micros = session.slot_micros
+  index = LogIndex(session.log)
   for trial in session.trials {
     span = trial.span
     text.add("{cell(session.name)},{cell(trial.name)},")
     text.add("{ms(span.start, micros)},{ms(span.end - span.start, micros)},")
-    if tallies.tally(session.log, span) is some(tally) {
+    if index.tally(span) is some(tally) {
       verdict = if tally.exceeds(tolerance) { "exclude" } else { "keep" }
-      text.add("{tally.interruptions},{ms(tally.longest, micros)},{ms(tally.total, micros)},")
+      found = tally.interruptions
+      text.add("{found.count},{ms(found.longest, micros)},{ms(found.total, micros)},")
       text.add("{ms(tally.skipped, micros)},{verdict}\n")
     } else {
       text.add(",,,,unknown\n")

@@ -23,7 +23,7 @@ NotLogged is Shown {
 }
 
 // Whether a slot with this outcome shows that the link wasn't doing its job.
-table interrupts(outcome: Outcome) -> Bool {
+internal table interrupts(outcome: Outcome) -> Bool {
   :carried or :idle or :upkeep              => false
   :lost or :fallback or :search or :skipped => true
 }
