@@ -33,7 +33,8 @@ pub type SlotLog {
   claim every gap in @gaps {
     @start <= gap.first and gap.last < @end and gap.outcome != :carried
   }
-  claim every gap in @gaps { (gap.outcome == :upkeep) == (gap.stride > 1) }
+  claim every gap in @gaps { gap.outcome == :upkeep or gap.stride == 1 }
+  claim every gap in @gaps { gap.outcome != :upkeep or gap.stride > 1 }
   claim every j in 0..@gaps.size {
     every i in 0..j { @gaps[i].last < @gaps[j].first }
   }

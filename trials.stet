@@ -129,7 +129,7 @@ pub fn is_spoiled(log: SlotLog, trial: Span, tolerance: Tolerance) -> Bool fails
 }
 
 // This names the outcomes itself, so that a slip in `interrupts` fails the proof.
-spec fn is_interrupted(log: SlotLog, slot: Int) -> Bool {
+internal spec fn is_interrupted(log: SlotLog, slot: Int) -> Bool {
   any gap in log.gaps {
     gap.covers(slot) and gap.outcome is :lost | :fallback | :search | :skipped
   }
@@ -141,7 +141,7 @@ spec fn count_interrupted(log: SlotLog, start: Int, end: Int) -> Int {
 
 // Whether a span of the trial has an interrupted slot, has nothing else but upkeep, and takes in
 // all the upkeep beside it.
-spec fn is_interruption(log: SlotLog, trial: Span, span: Span) -> Bool {
+internal spec fn is_interruption(log: SlotLog, trial: Span, span: Span) -> Bool {
   trial.start <= span.start < span.end <= trial.end
     and (any slot in span.start..span.end { is_interrupted(log, slot) })
     and (every slot in span.start..span.end {
@@ -151,11 +151,20 @@ spec fn is_interruption(log: SlotLog, trial: Span, span: Span) -> Bool {
     and (span.end == trial.end or not log.lists(span.end, :upkeep))
 }
 
-spec fn is_within(spans: [Span], slot: Int) -> Bool {
+// Whether these are all of the trial's interruptions, in order.
+internal spec fn are_interruptions(log: SlotLog, trial: Span, spans: [Span]) -> Bool {
+  are_apart(spans)
+    and (every span in spans { is_interruption(log, trial, span) })
+    and every slot in trial.start..trial.end {
+      if is_interrupted(log, slot) { is_within(spans, slot) }
+    }
+}
+
+internal spec fn is_within(spans: [Span], slot: Int) -> Bool {
   any span in spans { span.start <= slot < span.end }
 }
 
-spec fn are_apart(spans: [Span]) -> Bool {
+internal spec fn are_apart(spans: [Span]) -> Bool {
   every j in 0..spans.size {
     every i in 0..j { spans[i].end < spans[j].start }
   }
@@ -182,4 +191,38 @@ proof fn spans_bound_the_count(log: SlotLog, spans: [Span], start: Int, end: Int
     prove every slot in last.end..end { not is_interrupted(log, slot) }
     prove count_interrupted(log, last.end, end) == 0
   }
+}
+
+// A trial has only one list of interruptions, however they're found.
+internal proof fn interruptions_are_unique(log: SlotLog, trial: Span, a: [Span], b: [Span]) {
+  require are_interruptions(log, trial, a) and are_interruptions(log, trial, b)
+  claim a == b
+
+  prove every span in a { b.has(span) } by { has_interruption(log, trial, a, b, span) }
+  prove every span in b { a.has(span) } by { has_interruption(log, trial, b, a, span) }
+
+  same_members_sorted(a, b, (earlier, later) => earlier.start < later.start)
+}
+
+proof fn has_interruption(log: SlotLog, trial: Span, a: [Span], b: [Span], span: Span) {
+  require are_interruptions(log, trial, a) and are_interruptions(log, trial, b) and a.has(span)
+  claim b.has(span)
+
+  prove every slot in span.start..span.end {
+    every other in b {
+      if other.start <= slot < other.end { other == span }
+    }
+  } by {
+    is_bounded(log, trial, a, span)
+    is_bounded(log, trial, b, other)
+  }
+}
+
+// The slots on either side of an interruption can't be part of one.
+proof fn is_bounded(log: SlotLog, trial: Span, spans: [Span], span: Span) {
+  require are_interruptions(log, trial, spans) and spans.has(span)
+  claim span.start == trial.start or not is_interrupted(log, span.start - 1)
+  claim span.end == trial.end or not is_interrupted(log, span.end)
+
+  prove not is_within(spans, span.start - 1) and not is_within(spans, span.end)
 }
