@@ -7,7 +7,8 @@ pub module
 must only panic explicitly
 
 import ./beamlink { SlotLog }
-import ./pieces
+import ./envelope
+import ./pieces { Piece }
 
 pub type Refusal = pieces.Refusal
 pub type Session = pieces.Session
@@ -29,13 +30,46 @@ pub data Reading {
 // Returns a piece, to append to the session's record. A slot's length is in microseconds.
 pub fn save(session: Str, slot_micros: Int, log: SlotLog, trials: [Trial]) -> List<u8>
     fails Refusal {
+  claim succeeds
+    == (1 <= slot_micros <= 1_000_000
+      and every trial in trials { 0 <= trial.span.start <= trial.span.end })
+  claim if succeeds {
+    pieces.is_saved_as(result, session, slot_micros, log, trials)
+  }
+
   pieces.encode(session, slot_micros, log, trials)
 }
 
 // Reads up to the first piece that's unreadable or doesn't follow on.
 pub fn read(record: [u8]) -> Reading {
+  claim terminates
+  claim result.used <= record.size
+    and (result.ending == :reached_end) == (result.used == record.size)
+  claim if result.used < record.size {
+    (result.ending == :unreadable) == (pieces.decode(record[result.used..]) is none)
+  }
+
+  // It gives all the pieces before the first bad one, just as they were saved, and nothing more.
+  claim every saved: List<Piece> {
+    if has_good_pieces(record, saved) {
+      result.used == size_of(saved) and is_made_of(result.session, saved)
+    }
+  }
+
+  spec var count = 0
   var session: Session? = none, used = 0
   while used < record.size {
+    invariant 0 <= used <= record.size and count >= 0
+    invariant every saved: List<Piece> {
+      if has_good_pieces(record, saved) {
+        count <= saved.size
+          and used == size_of(saved[..count])
+          and is_made_of(session, saved[..count])
+      }
+    }
+
+    decreases record.size - used
+
     piece = pieces.decode(record[used..]) else return Reading { session, used, ending: :unreadable }
     if edit session is some(so_far) {
       if not pieces.extend(edit so_far, piece.part) {
@@ -46,7 +80,40 @@ pub fn read(record: [u8]) -> Reading {
     }
 
     used += piece.size
+    spec count += 1
   }
 
   Reading { session, used, ending: :reached_end }
+}
+
+spec fn size_of(saved: [Piece]) -> Int { saved.sum(piece => piece.size) }
+
+// Whether the record starts with these pieces, each following on, and then ends, or goes on with
+// something cut short or damaged, or with a piece that doesn't follow on.
+spec fn has_good_pieces(record: [u8], saved: [Piece]) -> Bool {
+  (every at in 0..saved.size {
+    0 <= size_of(saved[..at]) < record.size
+      and pieces.begins_with(record[size_of(saved[..at])..], saved[at])
+  })
+    and (every at in 1..saved.size { saved[at].part.follows(saved[at - 1].part) })
+    and 0 <= size_of(saved) <= record.size
+    and (envelope.open(record[size_of(saved)..]) is none or any next: Piece {
+      pieces.begins_with(record[size_of(saved)..], next)
+        and saved.last() is some(last)
+        and not next.part.follows(last.part)
+    })
+}
+
+// Whether a session has the slots and the trials of these pieces, and no others.
+spec fn is_made_of(session: Session?, saved: [Piece]) -> Bool {
+  whole = session else return saved.is_empty()
+  saved.size > 0
+    and whole.log.start == saved[0].part.log.start
+    and whole.log.end == saved[saved.size - 1].part.log.end
+    and whole.trials == saved.flat_map(piece => piece.part.trials)
+    and every piece in saved {
+      whole.name == piece.part.name
+        and whole.slot_micros == piece.part.slot_micros
+        and whole.log.includes(piece.part.log)
+    }
 }

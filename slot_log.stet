@@ -44,6 +44,11 @@ pub spec fn SlotLog.lists(self, slot: Int, outcome: Outcome) -> Bool {
   any gap in @gaps { gap.covers(slot) and gap.outcome == outcome }
 }
 
+// Whether the log gives each of another log's slots the outcome that it has there.
+pub spec fn SlotLog.includes(self, part: SlotLog) -> Bool {
+  every slot in part.start..part.end { @outcome_at(slot) == part.outcome_at(slot) }
+}
+
 pub fn starting_at(start: Int, upkeep_period: Period) -> SlotLog {
   require start >= 0
 
@@ -53,6 +58,13 @@ pub fn starting_at(start: Int, upkeep_period: Period) -> SlotLog {
 // What a log is made of, in a form that can be saved. It needn't make a valid log.
 pub data Parts { start: Int, end: Int, gaps: List<Gap>, upkeep_period: Period }
 
+pub spec fn has_parts(log: SlotLog, parts: Parts) -> Bool {
+  log.start == parts.start
+    and log.end == parts.end
+    and log.gaps == parts.gaps
+    and log.upkeep_period == parts.upkeep_period
+}
+
 pub fn to_parts(log: SlotLog) -> Parts {
   Parts { start: log.start, end: log.end, gaps: log.gaps, upkeep_period: log.upkeep_period }
 }
@@ -60,6 +72,10 @@ pub fn to_parts(log: SlotLog) -> Parts {
 // Returns none unless the parts keep all of a log's rules. Among them is that upkeep is never every
 // slot of a gap: callers step through upkeep slot by slot, and a forged gap could last for ever.
 pub fn from_parts(take parts: Parts) -> SlotLog? {
+  claim every log: SlotLog {
+    if has_parts(log, old parts) { identical(result, log) }
+  }
+
   Parts { start, end, gaps, upkeep_period } = take parts
   if not (0 <= start <= end) { return none }
 
@@ -128,6 +144,8 @@ pub fn SlotLog.join(edit self, later: SlotLog) fails NotAdjacent {
       }
     }
   }
+
+  claim if succeeds { @includes(old self) and @includes(later) }
 
   if later.start != @end {
     fail NotAdjacent { earlier_end: @end, later_start: later.start }
