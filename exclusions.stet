@@ -7,7 +7,7 @@ must only panic explicitly
 
 import ./records { Reading, SlotMicros }
 import ./tallies { LogIndex }
-import ./trials { Tolerance }
+import ./trials { Span, Tolerance }
 
 const header =
   "session,trial,start_ms,length_ms,interruptions,longest_ms,total_ms,skipped_ms,verdict\n"
@@ -16,25 +16,36 @@ const needs_quotes = ascii_set(",\"\r\n")
 
 // Returns CSV text, with a row for each trial that was read. The tolerance is in slots.
 pub fn csv(reading: Reading, tolerance: Tolerance) -> Text {
+  claim terminates
+
   var text: Text = header
   session = reading.session else return text
-  micros = session.slot_micros
   index = LogIndex(session.log)
   for trial in session.trials {
-    span = trial.span
     text.add("{cell(session.name)},{cell(trial.name)},")
-    text.add("{ms(span.start, micros)},{ms(span.end - span.start, micros)},")
-    if index.tally(span) is some(tally) {
-      verdict = if tally.exceeds(tolerance) { "exclude" } else { "keep" }
-      found = tally.interruptions
-      text.add("{found.count},{ms(found.longest, micros)},{ms(found.total, micros)},")
-      text.add("{ms(tally.skipped, micros)},{verdict}\n")
-    } else {
-      text.add(",,,,unknown\n")
-    }
+    text.add(figures(index, trial.span, session.slot_micros, tolerance))
   }
 
   text
+}
+
+// The rest of a trial's row, after the names.
+fn figures(index: LogIndex, trial: Span, micros: SlotMicros, tolerance: Tolerance) -> Text {
+  proved require 0 <= trial.start <= trial.end
+  claim if index.log.start <= trial.start and trial.end <= index.log.end {
+    result.ends_with(
+      if trials.is_spoiled(index.log, trial, tolerance) { ",exclude\n" } else { ",keep\n" }
+    )
+  } else {
+    result.ends_with(",,,,,unknown\n")
+  }
+
+  times = "{ms(trial.start, micros)},{ms(trial.end - trial.start, micros)}"
+  tally = index.tally(trial) else return "{times},,,,,unknown\n"
+  found = tally.interruptions
+  lengths = "{ms(found.longest, micros)},{ms(found.total, micros)},{ms(tally.skipped, micros)}"
+  verdict = if tally.exceeds(tolerance) { "exclude" } else { "keep" }
+  "{times},{found.count},{lengths},{verdict}\n"
 }
 
 // Stet's csv package won't do, since it also quotes a name that starts with a byte-order mark.

@@ -9,6 +9,8 @@ must only panic explicitly
 import ./beamlink { SlotLog }
 import ./envelope
 import ./pieces { Piece }
+import ./tallies { count_skipped }
+import ./trials { Span, Tolerance }
 
 pub type Refusal = pieces.Refusal
 pub type Session = pieces.Session
@@ -88,6 +90,10 @@ pub fn read(record: [u8]) -> Reading {
 
 spec fn size_of(saved: [Piece]) -> Int { saved.sum(piece => piece.size) }
 
+spec fn follow_on(saved: [Piece]) -> Bool {
+  every at in 1..saved.size { saved[at].part.follows(saved[at - 1].part) }
+}
+
 // Whether the record starts with these pieces, each following on, and then ends, or goes on with
 // something cut short or damaged, or with a piece that doesn't follow on.
 spec fn has_good_pieces(record: [u8], saved: [Piece]) -> Bool {
@@ -95,7 +101,7 @@ spec fn has_good_pieces(record: [u8], saved: [Piece]) -> Bool {
     0 <= size_of(saved[..at]) < record.size
       and pieces.begins_with(record[size_of(saved[..at])..], saved[at])
   })
-    and (every at in 1..saved.size { saved[at].part.follows(saved[at - 1].part) })
+    and follow_on(saved)
     and 0 <= size_of(saved) <= record.size
     and (envelope.open(record[size_of(saved)..]) is none or any next: Piece {
       pieces.begins_with(record[size_of(saved)..], next)
@@ -116,4 +122,66 @@ spec fn is_made_of(session: Session?, saved: [Piece]) -> Bool {
         and whole.slot_micros == piece.part.slot_micros
         and whole.log.includes(piece.part.log)
     }
+}
+
+// Losing pieces never changes a trial that's still covered, so it can't make one look cleaner.
+internal proof fn losses_change_no_trial(
+  all: [Piece],
+  whole: Session,
+  kept: [Piece],
+  part: Session,
+  trial: Span,
+  tolerance: Tolerance,
+) {
+  require is_made_of(whole, all) and is_made_of(part, kept)
+  require follow_on(all) and follow_on(kept)
+  require every piece in kept {
+    any saved in all { identical(saved, piece) }
+  }
+
+  require part.log.start <= trial.start <= trial.end <= part.log.end
+  claim trials.interruptions(part.log, trial) == trials.interruptions(whole.log, trial)
+  claim trials.is_spoiled(part.log, trial, tolerance)
+    == trials.is_spoiled(whole.log, trial, tolerance)
+  claim count_skipped(part.log, trial.start, trial.end)
+    == count_skipped(whole.log, trial.start, trial.end)
+
+  prove every at in 0..all.size {
+    whole.log.start <= all[at].part.log.start and all[at].part.log.end <= whole.log.end
+  } by {
+    are_in_sequence(all, 0, at)
+    are_in_sequence(all, at, all.size - 1)
+  }
+
+  prove whole.log.start <= part.log.start and part.log.end <= whole.log.end
+  prove every slot in trial.start..trial.end {
+    part.log.outcome_at(slot) == whole.log.outcome_at(slot)
+  } by {
+    has_slot(kept, slot)
+  }
+
+  prove every slot in trial.start..trial.end {
+    part.log.lists(slot, :skipped) == whole.log.lists(slot, :skipped)
+  }
+
+  trials.depends_on_its_own_slots(part.log, whole.log, trial)
+}
+
+proof fn are_in_sequence(saved: [Piece], first: Int, last: Int) {
+  require 0 <= first <= last < saved.size
+  require follow_on(saved)
+  decreases last - first
+  claim saved[first].part.log.start <= saved[last].part.log.start
+    and saved[first].part.log.end <= saved[last].part.log.end
+
+  if first < last { are_in_sequence(saved, first, last - 1) }
+}
+
+proof fn has_slot(saved: [Piece], slot: Int) {
+  require saved.size > 0 and saved[0].part.log.start <= slot < saved[saved.size - 1].part.log.end
+  require follow_on(saved)
+  decreases saved.size
+  claim any piece in saved { piece.part.log.start <= slot < piece.part.log.end }
+
+  if slot < saved[saved.size - 1].part.log.start { has_slot(saved[..saved.size - 1], slot) }
 }

@@ -193,6 +193,23 @@ proof fn spans_bound_the_count(log: SlotLog, spans: [Span], start: Int, end: Int
   }
 }
 
+// Nothing outside a trial makes a difference to its interruptions.
+internal proof fn depends_on_its_own_slots(a: SlotLog, b: SlotLog, trial: Span) {
+  require max(a.start, b.start) <= trial.start <= trial.end <= min(a.end, b.end)
+  require every slot in trial.start..trial.end { a.outcome_at(slot) == b.outcome_at(slot) }
+  claim interruptions(a, trial) == interruptions(b, trial)
+
+  prove every slot in trial.start..trial.end {
+    every listed: Outcome { a.lists(slot, listed) == b.lists(slot, listed) }
+  }
+
+  prove every slot in trial.start..trial.end { is_interrupted(a, slot) == is_interrupted(b, slot) }
+
+  if interruptions(a, trial) returns in_a and interruptions(b, trial) returns in_b {
+    interruptions_are_unique(b, trial, in_a, in_b)
+  }
+}
+
 // A trial has only one list of interruptions, however they're found.
 internal proof fn interruptions_are_unique(log: SlotLog, trial: Span, a: [Span], b: [Span]) {
   require are_interruptions(log, trial, a) and are_interruptions(log, trial, b)
