@@ -1,6 +1,7 @@
+import ./envelope
 import ./records { read, save }
 import ./sample_session { first_log, first_piece, second_piece, trial_at }
-import ./slot_log { starting_at }
+import ./slot_log { Gap, Parts, from_parts, starting_at }
 
 const usual = Tolerance { longest: 20, total: 100 }
 
@@ -104,4 +105,32 @@ test cell {
 test "the session's name is quoted like a trial's" {
   expect csv(read(save("P07, again", 100, first_log(), [trial_at("", 28, 40)])), usual)
     == table_of([`"P07, again",,2.800,1.200,0,0.000,0.000,0.000,keep`])
+}
+
+test "no forged change to a piece's contents crashes the reading or the table" {
+  first = first_piece()
+  second = second_piece()
+  var contents = copy (envelope.open(second) else panic("unreadable")).contents
+  at = each(0..contents.size)
+  for byte in 0..=255 {
+    contents[at] = u8(byte)
+    forged = envelope.wrap(contents)
+    expect csv(read(first + forged), usual).starts_with(table_of([warm_up]))
+    expect csv(read(forged), usual).starts_with(table_of([]))
+  }
+}
+
+test "a forged log of the greatest possible length gets its table" {
+  end = Int.max_value()
+  gaps: List<Gap> = [
+    Gap { first: 0, last: 1 << 62, stride: 2, outcome: :upkeep },
+    Gap { first: (1 << 62) + 1, last: end - 1, stride: 1, outcome: :skipped },
+  ]
+
+  log = from_parts(Parts { start: 0, end, gaps, upkeep_period: 2 }) else panic("invalid")
+  piece = save("P07", 1_000_000, log, [trial_at("all", 0, end)])
+  longest = "4611686018427387903000.000"
+  expect csv(read(piece), usual) == table_of([
+    "P07,all,0.000,9223372036854775807000.000,1,{longest},{longest},4611686018427387902000.000,exclude",
+  ])
 }
