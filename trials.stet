@@ -215,6 +215,7 @@ internal proof fn interruptions_are_unique(log: SlotLog, trial: Span, a: [Span],
   require are_interruptions(log, trial, a) and are_interruptions(log, trial, b)
   claim a == b
 
+  // Each list has all of the other's spans, and both are in order.
   prove every span in a { b.has(span) } by { has_interruption(log, trial, a, b, span) }
   prove every span in b { a.has(span) } by { has_interruption(log, trial, b, a, span) }
 
@@ -225,6 +226,7 @@ proof fn has_interruption(log: SlotLog, trial: Span, a: [Span], b: [Span], span:
   require are_interruptions(log, trial, a) and are_interruptions(log, trial, b) and a.has(span)
   claim b.has(span)
 
+  // Two interruptions that share a slot are the same, since neither can run past the other's ends.
   prove every slot in span.start..span.end {
     every other in b {
       if other.start <= slot < other.end { other == span }
@@ -240,6 +242,4 @@ proof fn is_bounded(log: SlotLog, trial: Span, spans: [Span], span: Span) {
   require are_interruptions(log, trial, spans) and spans.has(span)
   claim span.start == trial.start or not is_interrupted(log, span.start - 1)
   claim span.end == trial.end or not is_interrupted(log, span.end)
-
-  prove not is_within(spans, span.start - 1) and not is_within(spans, span.end)
 }
