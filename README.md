@@ -34,6 +34,92 @@ fn main() {
 
 demo/main.stet runs twelve trials, and shows where the airtime went. Build it with `stet build demo/main.stet -o tmp/demo`, and run `tmp/demo`. For real hardware, provide the `Radio` port's two operations, `probe` and `send`. Your radio has to hear probes about 24 dB below `usable`, since a path is found only if its wide beams can be heard.
 
+## Saving a session, and its exclusion table
+Append a piece to the session's record after each trial. Days later, read the record and get the table at any tolerance, with no link or radio. This does both:
+
+```stet
+import io
+import lab/beamlink { Link, Radio }
+import lab/beamlink/exclusions
+import lab/beamlink/records { Trial }
+import lab/beamlink/simulation { Room, RoomRadio }
+import lab/beamlink/trials { Span, Tolerance }
+import lab/beamlink/walk { Walk }
+
+// Runs two trials of five seconds, in slots of 100 microseconds.
+fn run_session(path: Path) {
+  io.save_new(path, [])  // This fails if there's a record already, so none is ever overwritten.
+  var walker = Walk(Room {}, 1), radio = RoomRadio(Room {}, walker.pose, 1), link = Link()
+  for name in ["warm-up", "maze 1"] {
+    start = link.log.end
+    for _ in 0..5000 {
+      radio.move_to(walker.advance())
+      with Radio = edit radio {
+        for _ in 0..10 { _ = link.step("frame") }
+      }
+    }
+
+    trial = Trial { name, span: Span { start, end: link.log.end } }
+    var file = io.open_appender(path)
+    file.add(records.save("P07", 100, link.take_log(), [trial]))
+    file.sync()
+  }
+}
+
+fn print_table(path: Path, tolerance: Tolerance) {
+  reading = records.read(io.read(path))
+  if reading.ending != :reached_end {
+    Log.line("only the first {reading.used} bytes were used: {reading.ending}")
+  }
+
+  io.write_stdout(exclusions.csv(reading, tolerance))
+}
+
+fn main() {
+  run_session("P07.record")
+  print_table("P07.record", Tolerance { longest: 20, total: 100 })
+}
+```
+
+It prints:
+
+```csv
+session,trial,start_ms,length_ms,interruptions,longest_ms,total_ms,skipped_ms,verdict
+P07,warm-up,0.000,5000.000,4,2.800,3.500,0.000,exclude
+P07,maze 1,5000.000,5000.000,3,0.400,1.000,0.000,keep
+```
+
+Times are exact, and `start_ms` counts from slot 0. `skipped_ms` is the time that your own program skipped, which is also part of `total_ms`. If the log doesn't cover all of a trial, its verdict is `unknown` and the four columns before that are empty. A name is quoted just when it has a comma, a double quote, a carriage return or a line feed.
+
+Reading stops at the first piece that's cut short or damaged (`unreadable`), or that has another session name or slot length, or whose log doesn't start where the last one ended (`does_not_follow`). You get all the pieces before it, and nothing after. So if an append fails partway, cut the file back to `reading.used` bytes before you append that piece again.
+
+A changed byte is always noticed. There are two limits:
+- **A record that's cut exactly between pieces looks whole.** The trials in the lost pieces are absent, and any that reach into them are `unknown`.
+- **A careful forgery needn't be noticed.** Anyone can work out the checksum. But no bytes can crash or hang the reading or the table.
+
+A simulated hour's walk, in 720 pieces, takes 170 KB, and about a millisecond to read and make the table. An idle hour takes 47 MB and 0.2 s. Overlapping trials cost no more than others.
+
+### The format
+A record is pieces laid end to end, with nothing before or between them. The numbers in a piece's header are little-endian.
+
+| Bytes | What they hold |
+|-|-|
+| 4 | `BLR1`, in ASCII |
+| 8 | The size of the contents |
+| 8 | That size again, so that a change to either always shows |
+| 4 | The CRC-32 of the contents, as in gzip |
+| The size | The contents |
+
+The contents are these fields, in Stet's own binary format, which `stet doc BYTES.binary` describes byte by byte:
+
+| Field | What it holds |
+|-|-|
+| `session` | The session's name |
+| `slot_micros` | A slot's length, from 1 to 1,000,000 |
+| `log` | `start` and `end`, for the slots from one up to the other; `upkeep_period`, which is the link's `probe_period`; and `gaps` |
+| `log.gaps` | A list in order of slot, with no overlaps. Each has `first`, `last`, `stride` and `outcome`, and gives that outcome to the slots `first`, `first + stride` and so on through `last`. The stride is above 1 for `upkeep`, and 1 for the rest. A slot that's in no gap was `carried`. |
+| `trials` | A list, each with `session`, `name`, `start` and `end`. The session's name is repeated, so that a small forged record can't ask for a huge table. |
+
 ## Calls
 | Call | What it does |
 |-|-|
@@ -43,8 +129,12 @@ demo/main.stet runs twelve trials, and shows where the airtime went. Build it wi
 | `link.path`, `link.fallbacks()` | The beams in use, and those in reserve. |
 | `link.log` | Has `outcome_at(slot)`, `count(outcome)`, and the raw `gaps`. |
 | `link.take_log()` | Hands over the log and starts a new one. Call it between trials, since the log is the only part of a link that grows. |
+| `log.join(later)` | Adds a log that starts where this one ends, as if this one had never been taken. It fails for any other, and changes nothing. |
 | `trials.interruptions(log, trial)` | Lists the runs of slots in which nothing got through. A routine probe by itself isn't one. |
 | `trials.is_spoiled(log, trial, tolerance)` | Says whether they were too long. Both calls fail if the log doesn't cover the trial. |
+| `records.save(session, slot_micros, log, trials)` | Returns a piece's bytes. The log may be empty, and the trials may overlap or reach into other pieces. It fails unless a slot is 1 to 1,000,000 microseconds, or if a trial starts below slot 0 or ends before it starts. |
+| `records.read(record)` | Returns the bytes `used`, the `ending`, and the `session`, which is none if no piece was read. A session has its `name`, `slot_micros`, joined `log` and `trials`. |
+| `exclusions.csv(reading, tolerance)` | Returns the table, with a row for each trial in the order saved. |
 
 A slot's outcome is `carried`, `idle` (an empty frame), `upkeep` (a probe while the link was up), `lost`, `fallback` or `search` (probes while it was down), or `skipped`.
 
@@ -88,8 +178,16 @@ These hold for any options and whatever the radio answers, provided that it retu
 - The log gives every step the outcome that it returned, and every skipped slot `skipped`. Later slots never change earlier ones, and `count` agrees with the slots.
 - A trial's interruptions are exactly its runs of lost, fallback, search and skipped slots, together with the routine probes among and beside them.
 - A trial is spoiled just when one of those is longer than `longest`, or they add up to more than `total`. So it's never called clean with more interrupted slots than either allows, and it's always kept if it had none. It gets no verdict if the log doesn't cover it.
+- Two logs join just when the second starts where the first ends, and every slot keeps its outcome.
 
-`step` and the two trial calls always end. Indexes and arithmetic in the link, the log and the trial calls are proved safe, apart from counters such as the slot number, which is checked at run time and would panic at 2^63.
+**Records and the table**
+- Saving is refused just for a bad slot length or a bad trial. Any other piece reads back with its name, slot length, log and trials as they were.
+- A piece that's cut short, or has one byte changed, is unreadable. Wider damage is left to the checksum, which misses about one case in four billion.
+- Reading gives the pieces before the first that's cut short, fails its checks or doesn't follow on, and nothing more. Every slot has the outcome that was saved, the trials are in order, and `used` is the size of those pieces.
+- A row's verdict is `unknown` just when the log doesn't cover the trial, and otherwise is the one that `is_spoiled` gives. The numbers of slots behind the row are those of `trials.interruptions` and of the trial's skipped slots. Writing them as text is only tested.
+- Losing pieces never changes the interruptions, the skipped slots or the verdict of a trial that's still covered.
+
+`step`, the two trial calls, reading and the table always end. Indexes and arithmetic in the link, the log, the trial calls, records and the table are proved safe, apart from counters such as the slot number, which is checked at run time and would panic at 2^63.
 
 ## What's only tested
 - That the search finds a good pair (against trying all 1,024), returns a pair that it really measured, and ends each round within 208 probes.
@@ -98,4 +196,7 @@ These hold for any options and whatever the radio answers, provided that it retu
 - That the link is never down for more than 21 ms while some pair is clearly usable, on simulated walks in five rooms.
 - That all probing together, with the link up or down, stays near 5% in the three of those rooms that reflect well. In a long corridor or a padded room there's often no path at all, and every slot is then a probe. In the corridor, that came to about a fifth of the airtime.
 - That an idle link treats its beams just as a busy one does, and that a healthy, busy link's log stays small.
+- That the table has a row for each trial, in order, with its columns, times and quoting as described.
+- That a joined log has the very same `gaps` as one that was never taken, and that a forged piece is unreadable if it holds what saving never writes.
+- The size of a record, and that reading and the table are quick, even with 200,000 overlapping trials.
 - The simulation, whose indexes and arithmetic are checked at run time. It's flat, with one bounce off each wall, and hasn't been compared with a real room.
