@@ -1,3 +1,4 @@
+import codec
 import ./sample_logs { Entry, log_and_list }
 import ./sample_session { first_log, trial_at }
 import ./slot_log { Gap, Parts }
@@ -47,4 +48,20 @@ test "a forged piece is unreadable if it holds what saving never writes" {
     Contents { ..good, log: Parts { ..log, gaps: [endless_upkeep] } },
   )
   expect decode(envelope.wrap(bytes.encode(bad))) is none
+}
+
+// Records outlive the program that wrote them, so these bytes have to go on being read.
+test "a piece that the first version saved still reads" {
+  header = "424c52315c000000000000005c00000000000000f1ff1313"
+  contents = "843d15006ea88f28e1a104241fdf30f461a88f19dc05466d617a65203119f401"
+    + "4350303784241f9e22f461ce8719f703a30421730881c090f8bb01c09aa80018"
+    + "1b14c0ed58182f19db0301c099cb19e80319f6030014435030371864"
+  saved = codec.from_hex(header + contents) else panic("not hex")
+  part = (decode(saved) else panic("unreadable")).part
+  expect part == Session {
+    name: "P07",
+    slot_micros: 100,
+    log: first_log(),
+    trials: [trial_at("maze 1", 500, 1500)],
+  }
 }
