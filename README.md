@@ -183,7 +183,7 @@ These hold for any options and whatever the radio answers, provided that it retu
 **Records and the table**
 - Saving is refused just for a bad slot length or a bad trial. Any other piece reads back with its name, slot length, log and trials as they were.
 - A piece that's cut short, or has one byte changed, is unreadable. Wider damage is left to the checksum, which misses about one case in four billion.
-- Reading gives the pieces before the first that's cut short, fails its checks or doesn't follow on, and nothing more. Every slot has the outcome that was saved, the trials are in order, and `used` is the size of those pieces.
+- Reading gives the pieces before the first that's cut short, has a bad header or checksum, or doesn't follow on, and nothing more. Every slot has the outcome that was saved, the trials are in order, and `used` is the size of those pieces.
 - A row's verdict is `unknown` just when the log doesn't cover the trial, and otherwise is the one that `is_spoiled` gives. The numbers of slots behind the row are those of `trials.interruptions` and of the trial's skipped slots. Writing them as text is only tested.
 - Losing pieces never changes the interruptions, the skipped slots or the verdict of a trial that's still covered.
 
