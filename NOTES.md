@@ -1,7 +1,10 @@
 # Notes
 
+## Open question
+**May a shorter probe period break the airtime budget, so as to start at once?** The ticket on changing the budget says that the next step is a probe. If the last probe was only just made, that puts two within one new period, against SPEC.md and rule 1. And a caller who went back and forth between two periods could turn every slot into a probe. So the rule is kept: the next step is a probe if at least the new period less one frames have been sent since the last probe, and otherwise the probe waits for just that many. After a probe in slot 87, a period of 10 that's set at slot 90 probes in slot 97, and one that's set at slot 100 probes in slot 100.
+
 ## Rules that must always hold
-1. While my link is up, probing never takes more than its share of the airtime, over any stretch of time.
+1. While my link is up, probing never takes more than its share of the airtime, over any stretch of time. Each probe is held to the period that's set when it's made.
 2. After a blockage, my remembered fallbacks are all tried, strongest first, before any full search.
 3. Every slot that carried no data is in the log, once, with its reason. No slot that carried data is.
 4. I'm never told that a frame arrived unless the other end acknowledged it.
@@ -12,9 +15,12 @@
 9. A record gives back every slot's outcome and every trial just as I saved them, however I divided the session into pieces.
 10. A record that's cut short, damaged or missing a piece never makes a trial look cleaner than it was. Each row is either as in the whole record, `unknown`, or absent.
 11. A changed byte in a record is always noticed, and no input, even forged, can crash or hang the reading or the table.
+12. Changing the budget never takes my link down, and never makes it forget a path.
+13. Records that I've already saved read just as before.
 
 ## Other rules
 - The airtime budget is one slot in any 20 in a row, unless the caller changes it. Unused probes aren't saved up, since a burst of them would itself stall the picture.
+- If the period is set several times between two steps, only the last one counts. So a shorter period that's taken back before the next step brings no probe.
 - The link is up from the probe that finds a usable pair until three frames in a row go unacknowledged, unless the caller changes that number.
 - While the link is down, every slot is a probe. So with no path at all, searching takes all the airtime.
 - A search finds one path in each wide pair. A second one there stays hidden until the wearer moves, even if the first has failed or is too weak to use.
