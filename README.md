@@ -116,7 +116,7 @@ The contents are these fields, in Stet's own binary format, which `stet doc BYTE
 |-|-|
 | `session` | The session's name |
 | `slot_micros` | A slot's length, from 1 to 1,000,000 |
-| `log` | `start` and `end`, for the slots from one up to the other; `upkeep_period`, which is the link's `probe_period`; and `gaps` |
+| `log` | `start` and `end`, for the slots from one up to the other; `upkeep_period`, which was the link's `probe_period` when the log began; and `gaps` |
 | `log.gaps` | A list in order of slot, with no overlaps. Each has `first`, `last`, `stride` and `outcome`, and gives that outcome to the slots `first`, `first + stride` and so on through `last`. The stride is above 1 for `upkeep`, and 1 for the rest. A slot that's in no gap was `carried`. |
 | `trials` | A list, each with `session`, `name`, `start` and `end`. The session's name is repeated, so that a small forged record can't ask for a huge table. |
 

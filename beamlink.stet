@@ -332,7 +332,7 @@ pub fn Link.step(edit self, frame: [u8]) -> Outcome uses Radio {
     @recover()
   }
 
-  slot_log.record(edit @log, outcome)
+  slot_log.record(edit @log, outcome, @options.probe_period)
   outcome
 }
 

@@ -25,7 +25,7 @@ pub fn log_and_list(start: Int, entries: [Entry]) -> (SlotLog, List<Outcome>) {
     if entry is :skip(length) {
       record_skipped(edit log, length)
     } else {
-      for outcome in outcomes { record(edit log, outcome) }
+      for outcome in outcomes { record(edit log, outcome, period) }
     }
 
     list.append(outcomes)

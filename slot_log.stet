@@ -27,7 +27,7 @@ pub type SlotLog {
   pub readonly start: Int,
   pub readonly end: Int,
   pub readonly gaps: List<Gap>,
-  upkeep_period: Period,
+  upkeep_period: Period,  // The link's when the log began. It's part of a saved piece.
 }
   claim 0 <= @start <= @end
   claim every gap in @gaps {
@@ -89,8 +89,8 @@ pub fn from_parts(take parts: Parts) -> SlotLog? {
   SlotLog { start, end, gaps, upkeep_period }
 }
 
-// Adds the next slot.
-pub fn record(edit log: SlotLog, outcome: Outcome) {
+// Adds the next slot, in which the link had this probe period.
+pub fn record(edit log: SlotLog, outcome: Outcome, period: Period) {
   claim log.start == old log.start and log.end == old log.end + 1
   claim every slot: Int {
     every listed: Outcome {
@@ -101,7 +101,7 @@ pub fn record(edit log: SlotLog, outcome: Outcome) {
   }
 
   if outcome != :carried {
-    stride = if outcome == :upkeep { log.upkeep_period } else { 1 }
+    stride = if outcome == :upkeep { period } else { 1 }
     add(edit log.gaps, Gap { first: log.end, last: log.end, stride, outcome })
   }
 

@@ -19,6 +19,18 @@ test "steady upkeep takes one entry, and so does a run of losses" {
   ]
 }
 
+test "upkeep at a new period takes one more entry" {
+  var (log, _) = log_and_list(0, [:rounds(4)])
+  for at in 0..20 {
+    record(edit log, if at % 5 == 0 { :upkeep } else { :carried }, 5)
+  }
+
+  expect log.gaps == [
+    Gap { first: 0, last: 9, stride: 3, outcome: :upkeep },
+    Gap { first: 12, last: 27, stride: 5, outcome: :upkeep },
+  ]
+}
+
 test "a session's two logs join into the one that was never taken" {
   var log = first_log()
   log.join(second_log())
