@@ -82,6 +82,7 @@ pub type Link {
   pub readonly log: SlotLog,
   pub readonly misses: Int,     // How many frames in a row have been lost.
   pub readonly sends_due: Int,  // How many more frames have to be sent before the next probe.
+  sends_over: Int,              // How many were sent beyond those, if the period was shortened.
   turn: Turn,
   search: Search,
   candidate: Pair?,  // A find of the search that has to be measured again before it's swapped in.
@@ -91,6 +92,8 @@ pub type Link {
   has_searched_all: Bool,  // Whether a search has run its whole round since a frame got through.
 }
   claim 0 <= @sends_due < @options.probe_period
+  claim 0 <= @sends_over <= Int.max_value() - @options.probe_period
+  claim @sends_due == 0 or @sends_over == 0
   claim 0 <= @misses < @options.miss_limit
   claim @failures.retry_after == @options.retry_after
   claim if @is_acknowledged {
@@ -117,12 +120,17 @@ pub type Link {
     if (old self).has_fallbacks_apart() and (old self).trusts_fallbacks() { @trusts_fallbacks() }
   }
 
-  // Only a step can use the radio, or change anything but the log. So no other call, even one
-  // that's added later, takes the link down, forgets a fallback or earns a probe.
+  // Only a step can use the radio, or count as a frame toward the next probe.
   claim every pub method except [step] {
-    identical(self, Link { ..old self, log: @log })
+    @sends_since_probe() == (old self).sends_since_probe()
       and Radio.probe never called
       and Radio.send never called
+  }
+
+  // Only these two can change anything but the log. So no other call, even one that's added later,
+  // takes the link down, forgets a fallback or earns a probe.
+  claim every pub method except [step, set_probe_period] {
+    identical(self, Link { ..old self, log: @log })
   }
 
 // A new link is down, and starts with a full search at slot 0.
@@ -137,6 +145,7 @@ pub fn Link.new(options: Options = Options {}) -> Link {
     log: slot_log.starting_at(0, options.probe_period),
     misses: 0,
     sends_due: 0,
+    sends_over: 0,
     turn: 0,
     search: Search(),
     candidate: none,
@@ -148,6 +157,11 @@ pub fn Link.new(options: Options = Options {}) -> Link {
 }
 
 pub fn Link.is_up(self) -> Bool { @path is not none }
+
+// While the link is up, this is the number of frames sent since the last probe, even lost ones.
+internal fn Link.sends_since_probe(self) -> Int {
+  @options.probe_period - 1 - @sends_due + @sends_over
+}
 
 spec fn Link.is_on(self, pair: Pair) -> Bool { @path is some(path) and path.pair == pair }
 
@@ -208,6 +222,10 @@ pub fn Link.step(edit self, frame: [u8]) -> Outcome uses Radio {
   claim (Radio.send called) == (old @is_up() and old @sends_due > 0)
   claim (result == :upkeep) == (old @is_up() and Radio.probe called)
   claim @sends_due == if Radio.send called { old @sends_due - 1 } else { @options.probe_period - 1 }
+  claim @sends_since_probe()
+    == if Radio.send called { (old self).sends_since_probe() + 1 } else { 0 }
+  claim (result == :upkeep)
+    == (old @is_up() and (old self).sends_since_probe() >= @options.probe_period - 1)
 
   // The same without the calls, which is the form that the proof about whole runs needs.
   claim if result == :upkeep {
@@ -357,6 +375,27 @@ pub fn Link.take_log(edit self) -> SlotLog {
 
   next = slot_log.starting_at(@log.end, @options.probe_period)
   replace(edit @log, next)
+}
+
+// Changes the airtime budget. A link that's up probes next as soon as `period - 1` frames have been
+// sent since its last probe, which is in the very next step if they already have.
+pub fn Link.set_probe_period(edit self, period: Period) {
+  claim @options == Options { ..old @options, probe_period: period }
+  claim if period == old @options.probe_period { identical(self, old self) }
+
+  // It never takes the link down, forgets a path or a failure, restarts a search or takes a slot.
+  claim identical(self, Link {
+    ..old self,
+    options: @options,
+    sends_due: @sends_due,
+    sends_over: @sends_over,
+  })
+
+  // Even a shorter period waits for its frames, or going back and forth could probe in every slot.
+  due = period - 1 - @sends_since_probe()
+  @options.probe_period = period
+  @sends_due = max(due, 0)
+  @sends_over = max(-due, 0)
 }
 
 fn Link.send(edit self, pair: Pair, frame: [u8]) -> Outcome {
@@ -596,5 +635,6 @@ fn Link.advance_search(edit self) -> Path? {
 // coming back doesn't get extra probes.
 fn Link.probe(edit self, pair: Pair) -> Strength? {
   @sends_due = @options.probe_period - 1
+  @sends_over = 0
   Radio.probe(pair)
 }
