@@ -2,6 +2,7 @@
 import random
 import ./beamlink { Link, Options, Outcome, Pair, Radio, Strength }
 import ./beams
+import ./records
 import ./trials { Span, Tolerance }
 
 type Call = probe(Pair) | send(Pair, Bool)
@@ -161,6 +162,71 @@ test "pauses, new logs and empty frames never change what the link does with its
     steps = outcomes.count(each => each == outcome)
     expect logs.sum(log => log.count(outcome)) == if outcome == :skipped { skipped } else { steps }
   }
+}
+
+const periods = [2, 3, 4, 5, 7, 20, Int.max_value()]
+
+type PeriodChoice = Int where 0 <= it < 7
+
+// What a caller who changes the budget may do.
+type Move = steps(SmallPeriod) | set(PeriodChoice) | skip(u8) | take_log
+
+test "however the period changes, a probe comes just when the one that's set allows it" (
+  seed: Int,
+  limit: SmallLimit,
+  moves: List<Move>,
+) {
+  var link = Link(Options { miss_limit: limit }), radio = ErraticRadio { rng: random.new(seed) }
+  var period = 20, sent = 0
+  for _ in 0..30 {
+    for move in moves {
+      match move {
+        :set(choice) => {
+          before = (link.path, copy link.fallbacks(), link.misses)
+          period = periods[choice]
+          link.set_probe_period(period)
+          expect (link.path, copy link.fallbacks(), link.misses) == before
+        }
+        :steps(count) => for _ in 0..count {
+          is_due = not link.is_up() or sent >= period - 1
+          _ = with Radio = edit radio { link.step("frame") }
+          expect (radio.calls.last() is some(:probe(_))) == is_due
+          sent = if is_due { 0 } else { sent + 1 }
+        }
+        :skip(count) => link.skip(count)
+        :take_log => _ = link.take_log()
+      }
+    }
+  }
+}
+
+// Makes these moves 30 times over, and returns the logs that were taken.
+fn logs_of(seed: Int, moves: [Move]) -> List<beamlink.SlotLog> {
+  var link = Link(), radio = ErraticRadio { rng: random.new(seed) }, logs = List<beamlink.SlotLog>()
+  for _ in 0..30 {
+    for move in moves {
+      match move {
+        :set(choice) => link.set_probe_period(periods[choice])
+        :steps(count) => with Radio = edit radio {
+          for _ in 0..count { _ = link.step("frame") }
+        }
+        :skip(count) => link.skip(count)
+        :take_log => logs.push(link.take_log())
+      }
+    }
+  }
+
+  logs + [link.take_log()]
+}
+
+test "however the period changes, saved logs read back as the one that was never taken" (
+  seed: Int,
+  moves: List<Move>,
+) {
+  var record = List<u8>()
+  for log in logs_of(seed, moves) { record.append(records.save("P07", 100, log, [])) }
+  whole = logs_of(seed, moves.filter(move => move != :take_log))[0]
+  expect records.read(record).session?.log == whole
 }
 
 type Level = i8 where 0 <= it <= 30
