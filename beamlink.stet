@@ -224,15 +224,10 @@ pub fn Link.step(edit self, frame: [u8]) -> Outcome uses Radio {
   claim @sends_due == if Radio.send called { old @sends_due - 1 } else { @options.probe_period - 1 }
   claim @sends_since_probe()
     == if Radio.send called { (old self).sends_since_probe() + 1 } else { 0 }
-  claim (result == :upkeep)
-    == (old @is_up() and (old self).sends_since_probe() >= @options.probe_period - 1)
 
   // The same without the calls, which is the form that the proof about whole runs needs.
-  claim if result == :upkeep {
-    @sends_due == old @sends_due + @options.probe_period - 1
-  } else {
-    @sends_due >= old @sends_due - 1
-  }
+  claim (result == :upkeep)
+    == (old @is_up() and (old self).sends_since_probe() >= @options.probe_period - 1)
 
   // It can't get around the budget by calling itself down. Only a run of lost frames does that.
   claim (result == :lost) == (Radio.send returned none)

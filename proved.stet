@@ -1,22 +1,31 @@
 // Laws about whole runs of a link. This file is only here for its proofs, and can't be imported.
-import ./beamlink { Link, Outcome, Radio }
+import ./beamlink { Link, Outcome, Period, Radio }
 
-pub type Action = step(List<u8>) | skip(u32) | take_log
+pub type Action = step(List<u8>) | skip(u32) | take_log | set_probe_period(Period)
 
 // From any state, whatever the radio answers and however often the link drops, the probes that are
-// made while it's up take at most one step in each period, rounded up.
-pub fn count_upkeep(edit link: Link, actions: [Action]) -> Int {
-  spec period = (old link).options.probe_period
-  claim result * period < actions.count(action => action is :step(_)) + period
+// made while it's up take at most one step in each period, rounded up. If the period changes, that
+// goes for the shortest one that the link has, so no run of changes earns a probe.
+pub fn count_upkeep(edit link: Link, actions: [Action], shortest: Period) -> Int {
+  require link.options.probe_period >= shortest
+  require every action in actions {
+    if action is :set_probe_period(period) { period >= shortest }
+  }
+
+  claim result * shortest < actions.count(action => action is :step(_)) + shortest
 
   var probes = 0
   for at, action in actions {
-    invariant probes * period <= actions[..at].count(each => each is :step(_)) + link.sends_due
+    invariant link.options.probe_period >= shortest
+    invariant probes * shortest
+      <= actions[..at].count(each => each is :step(_))
+        + max(shortest - 1 - link.sends_since_probe(), 0)
 
     match action {
       :step(frame) => if link.step(frame) == :upkeep { probes += 1 }
       :skip(count) => link.skip(count)
       :take_log => _ = link.take_log()
+      :set_probe_period(period) => link.set_probe_period(period)
     }
   }
 
