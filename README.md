@@ -120,12 +120,49 @@ The contents are these fields, in Stet's own binary format, which `stet doc BYTE
 | `log.gaps` | A list in order of slot, with no overlaps. Each has `first`, `last`, `stride` and `outcome`, and gives that outcome to the slots `first`, `first + stride` and so on through `last`. The stride is above 1 for `upkeep`, and 1 for the rest. A slot that's in no gap was `carried`. |
 | `trials` | A list, each with `session`, `name`, `start` and `end`. The session's name is repeated, so that a small forged record can't ask for a huge table. |
 
+## Changing the probe budget
+Call `link.set_probe_period(period)` at any time, with a period of 2 or more. This saves airtime while a scene loads, and probes more during the trial:
+
+```stet
+import lab/beamlink { Link, Radio }
+import lab/beamlink/simulation { Room, RoomRadio }
+import lab/beamlink/walk { Walk }
+
+fn main() {
+  var walker = Walk(Room {}, 1), radio = RoomRadio(Room {}, walker.pose, 1), link = Link()
+  for is_walking in [false, true] {
+    link.set_probe_period(if is_walking { 10 } else { 50 })
+    for _ in 0..1000 {
+      if is_walking { radio.move_to(walker.advance()) }
+      with Radio = edit radio {
+        for _ in 0..10 { _ = link.step("frame") }
+      }
+    }
+
+    probes = link.take_log().count(:upkeep)
+    Console.print("one slot in {link.options.probe_period}: {probes} routine probes")
+  }
+}
+```
+
+While the link is up, the next probe comes as soon as `period - 1` frames have been sent since the last one. Lost and empty frames count, and skipped slots don't. Say that the period is 20, and the last probe was in slot 87:
+
+| You set | At slot | The next probes are in slots | Why |
+|-|-|-|-|
+| 10 | 100 | 100, 110 | A shorter period starts at once. |
+| 10 | 90 | 97, 107 | Any sooner would put two probes in 10 slots, which is over even the new budget. |
+| 50 | 100 | 137, 187 | A longer period counts from the last probe. |
+| 20 | 100 | 107, 127 | The same period changes nothing. |
+
+A link that's down goes on probing in every slot, and the new period applies from when it comes up. The link keeps its path and all that it remembers. Its log runs on, and joins and saves like any other.
+
 ## Calls
 | Call | What it does |
 |-|-|
 | `Link(options)` | Makes a link. `Options` sets the budget (one probe in 20 slots), the weakest usable signal (8 dB), how many lost frames in a row mean a blockage (3), the margin for changing beams (1 dB), and `retry_after`, the wait before swapping to a pair that has failed (10,000 steps, or 0 for none). |
 | `link.step(frame)` | Runs one slot, which sends the frame or probes. Returns the slot's outcome. With nothing to send, pass an empty frame. |
 | `link.skip(count)` | Logs slots that you missed, so that slot numbers keep time with your clock. |
+| `link.set_probe_period(period)` | Changes the budget, which `link.options` then shows. It takes no slot, and doesn't use the radio. |
 | `link.path`, `link.fallbacks()` | The beams in use, and those in reserve. |
 | `link.log` | Has `outcome_at(slot)`, `count(outcome)`, and the raw `gaps`. |
 | `link.take_log()` | Hands over the log and starts a new one. Call it between trials, since the log is the only part of a link that grows. |
@@ -155,8 +192,9 @@ The link remembers only the latest 16 failed pairs. And it's the pair of beams t
 These hold for any options and whatever the radio answers, provided that it returns and doesn't call the Radio port itself.
 
 **Airtime**
-- While the link is up, a probe comes only after `probe_period - 1` frames have been sent since the last probe. So in any n steps, at most n / `probe_period` are such probes, rounded up. There's no limit while it's down.
+- While the link is up, a step is a probe just when at least `probe_period - 1` frames have been sent since the last probe, by the period that's set in that step. So in any n steps, at most n / `probe_period` are such probes, rounded up. If the period changes, that's by the shortest that the link has over those steps. There's no limit while it's down.
 - Only `miss_limit` lost frames in a row take the link down. `skip` and `take_log` change nothing but the log.
+- `set_probe_period` changes nothing but the period and the wait for the next probe, and doesn't call the radio. So the path, the fallbacks, the failed pairs and their waits, the count of lost frames, any search and the log all stay as they were. The same period changes nothing at all.
 - Each step calls the radio once, and is reported as carried just when your frame was sent, wasn't empty, and was acknowledged. An empty one that was acknowledged is reported as idle.
 
 **Beams**
@@ -195,7 +233,7 @@ These hold for any options and whatever the radio answers, provided that it retu
 - That tracking keeps up with a turning head, and that reflections are found, followed from beam to beam, and worth having. The proofs cover the decision to keep a path, but not that every path which is measured gets that far.
 - That the link is never down for more than 21 ms while some pair is clearly usable, on simulated walks in five rooms.
 - That all probing together, with the link up or down, stays near 5% in the three of those rooms that reflect well. In a long corridor or a padded room there's often no path at all, and every slot is then a probe. In the corridor, that came to about a fifth of the airtime.
-- That an idle link treats its beams just as a busy one does, and that a healthy, busy link's log stays small.
+- That an idle link treats its beams just as a busy one does, and that a healthy, busy link's log stays small, after a change of period too.
 - That the table has a row for each trial, in order, with its columns, times and quoting as described.
 - That a joined log has the very same `gaps` as one that was never taken, and that a forged piece is unreadable if it holds what saving never writes.
 - The size of a record, and that reading and the table are quick, even with 200,000 overlapping trials.

@@ -22,3 +22,6 @@ stet run src/main.stet | grep 'frames delivered'
 block stet 2 > src/main.stet
 stet run src/main.stet > table.csv
 block csv 1 | diff - table.csv
+
+block stet 3 > src/main.stet
+stet run src/main.stet | grep 'one slot in 50: 199 routine probes'
