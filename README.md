@@ -192,7 +192,7 @@ The link remembers only the latest 16 failed pairs. And it's the pair of beams t
 These hold for any options and whatever the radio answers, provided that it returns and doesn't call the Radio port itself.
 
 **Airtime**
-- While the link is up, a step is a probe just when at least `probe_period - 1` frames have been sent since the last probe, by the period that's set in that step. So in any n steps, at most n / `probe_period` are such probes, rounded up. If the period changes, that's by the shortest that the link has over those steps. There's no limit while it's down.
+- While the link is up, a step is a probe just when at least `probe_period - 1` frames have been sent since the last probe. So any n steps have at most n / `probe_period` such probes, rounded up. If you change the period during those steps, divide by the shortest. There's no limit while the link is down.
 - Only `miss_limit` lost frames in a row take the link down. `skip` and `take_log` change nothing but the log.
 - `set_probe_period` changes nothing but the period and the wait for the next probe, and doesn't call the radio. So the path, the fallbacks, the failed pairs and their waits, the count of lost frames, any search and the log all stay as they were. The same period changes nothing at all.
 - Each step calls the radio once, and is reported as carried just when your frame was sent, wasn't empty, and was acknowledged. An empty one that was acknowledged is reported as idle.
@@ -203,26 +203,26 @@ These hold for any options and whatever the radio answers, provided that it retu
 
 **Failed pairs**
 - A pair is remembered as failed just when the link goes down on it with no frame acknowledged since it moved there. It's forgotten only when 16 other pairs have failed since.
-- A link that's up never swaps to a remembered pair that failed within the last `retry_after` steps, and skipped slots don't count. Once a frame has got through on the pair in use, no older failure rules out a swap.
+- A link that's up never swaps to a remembered pair that failed within the last `retry_after` steps, and skipped slots don't count. Once a frame has got through on the pair in use, a failure whose wait is over doesn't rule out a swap.
 - A suspect is never a fallback, and the link comes up on one only if a search has ended a round since a frame last got through. Only a remembered pair can be a suspect, and each is one when it fails. How long it stays one, and where a round ends, are only tested.
 
 **Fallbacks**
 - After a blockage, the fallbacks are probed one by one, strongest first by their remembered strength, until one is usable. No search begins while one is left.
 - Each is a narrow pair whose remembered strength reaches `usable`. None arrives within two directions of another, or of the path in use.
-- Whenever the link moves to a neighbor at the headset, they turn with it. One that turns onto a suspect is dropped.
+- Whenever the link moves to a neighbor at the headset, the fallbacks turn with it. What's proved is that the move loses none without a reason, such as turning onto a suspect. That each ends up on the right beams is only tested.
 - Sending a frame, or losing one, forgets no fallback. A routine probe that leaves the path alone gives up on one at most, apart from any that give way to one that's at least as strong.
 
 **The log and trials**
 - The log gives every step the outcome that it returned, and every skipped slot `skipped`. Later slots never change earlier ones, and `count` agrees with the slots.
 - A trial's interruptions are exactly its runs of lost, fallback, search and skipped slots, together with the routine probes among and beside them.
-- A trial is spoiled just when one of those is longer than `longest`, or they add up to more than `total`. So it's never called clean with more interrupted slots than either allows, and it's always kept if it had none. It gets no verdict if the log doesn't cover it.
+- A trial is spoiled just when one of those is longer than `longest`, or they add up to more than `total`. So it's never called clean with more than `longest` interrupted slots in a row, or more than `total` in all, and it's always kept if it had none. It gets no verdict if the log doesn't cover it.
 - Two logs join just when the second starts where the first ends, and every slot keeps its outcome.
 
 **Records and the table**
 - Saving is refused just for a bad slot length or a bad trial. Any other piece reads back with its name, slot length, log and trials as they were.
 - A piece that's cut short, or has one byte changed, is unreadable. Wider damage is left to the checksum, which misses about one case in four billion.
 - Reading gives the pieces before the first that's cut short, has a bad header or checksum, or doesn't follow on, and nothing more. Every slot has the outcome that was saved, the trials are in order, and `used` is the size of those pieces.
-- A row's verdict is `unknown` just when the log doesn't cover the trial, and otherwise is the one that `is_spoiled` gives. The numbers of slots behind the row are those of `trials.interruptions` and of the trial's skipped slots. Writing them as text is only tested.
+- The verdict that's worked out for a trial is `unknown` just when the log doesn't cover it, and otherwise is the one that `is_spoiled` gives. Its counts agree with `trials.interruptions` and with its skipped slots. Making the table from these is only tested: that each row gets its own trial and your tolerance, and that the counts are written out correctly.
 - Losing pieces never changes the interruptions, the skipped slots or the verdict of a trial that's still covered.
 
 `step`, the two trial calls, reading and the table always end. Indexes and arithmetic in the link, the log, the trial calls, records and the table are proved safe, apart from counters such as the slot number, which is checked at run time and would panic at 2^63.
