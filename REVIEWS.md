@@ -3,7 +3,7 @@
 ## 2027-01-07, at 4ff7605
 
 ### What I tried
-- **Simulated rooms:** 3,000 standing poses in each of the five rooms of test/other_rooms.stet, with and without the direct path jammed. A minute's walk with 60 seeds in each, and with 600 in the lab, the padded lab and the corridor. Without jamming, a standing wearer always got a usable path.
+- **Simulated rooms:** 3,000 standing poses in each of the five rooms of test/other_rooms.stet, with and without the direct path jammed. A minute's walk with 60 seeds in each, and with 600 in the lab, the padded lab and the corridor. Without jamming, a standing wearer got a path wherever one was clearly usable.
 - **An ideal radio:** bad paths that appear mid-session, paths that lose most frames, and four fallbacks that drift at once while the period changes.
 - **Records:** forged pieces with good checksums (huge counts, deep nesting, unknown fields, bad strides, the largest slots), 300,000 pieces, and 100,000 overlapping trials over a million gaps. None crashed, and none took over 0.3 s.
 - **The last ticket:** with the period never set, 13 walks give the same records and tables, byte for byte, as at 06cdb49.
