@@ -1,10 +1,7 @@
 # Notes
 
-## Open question
-**May a shorter probe period break the airtime budget, so as to start at once?** The ticket on changing the budget says that the next step is a probe. If the last probe was only just made, that puts two within one new period, against SPEC.md and rule 1. And a caller who went back and forth between two periods could turn every slot into a probe. So the rule is kept: the next step is a probe if at least the new period less one frames have been sent since the last probe, and otherwise the probe waits for just that many. After a probe in slot 87, a period of 10 that's set at slot 90 probes in slot 97, and one that's set at slot 100 probes in slot 100.
-
 ## Rules that must always hold
-1. While my link is up, probing never takes more than its share of the airtime, over any stretch of time. Each probe is held to the period that's set when it's made.
+1. While my link is up, probing never takes more than its share of the airtime, over any stretch of time. Each probe is held to the period that's set when it's made. So a shorter period waits for its frames: its first probe comes only once the new period less one have been sent since the last probe.
 2. After a blockage, my remembered fallbacks are all tried, strongest first, before any full search.
 3. Every slot that carried no data is in the log, once, with its reason. No slot that carried data is.
 4. I'm never told that a frame arrived unless the other end acknowledged it.
