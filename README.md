@@ -46,6 +46,21 @@ import lab/beamlink/simulation { Room, RoomRadio }
 import lab/beamlink/trials { Span, Tolerance }
 import lab/beamlink/walk { Walk }
 
+// Appends a piece to the record. If that fails, it repairs the file and tries once more.
+fn append(path: Path, piece: [u8]) {
+  var file = io.open_appender(path)
+  write(edit file, piece) catch e {
+    Log.line("appending again, after: {e}")
+    file.cut_to(records.read(file.file.read_all()).used)
+    write(edit file, piece)
+  }
+}
+
+fn write(edit file: io.Appender, piece: [u8]) {
+  file.add(piece)
+  file.sync()
+}
+
 // Runs two trials of five seconds, in slots of 100 microseconds.
 fn run_session(path: Path) {
   io.save_new(path, [])  // This fails if there's a record already, so none is ever overwritten.
@@ -60,9 +75,7 @@ fn run_session(path: Path) {
     }
 
     trial = Trial { name, span: Span { start, end: link.log.end } }
-    var file = io.open_appender(path)
-    file.add(records.save("P07", 100, link.take_log(), [trial]))
-    file.sync()
+    append(path, records.save("P07", 100, link.take_log(), [trial]))
   }
 }
 
