@@ -75,6 +75,25 @@ test "repairing a torn append keeps the good pieces that follow a damaged one" {
   after[in_third] ^= 1
   expect rows_and_ending(after) == (11, :reached_end)
 }
+
+// How many calls to the disk work before the next one fails.
+type Spell = Int where 0 <= it <= 12
+
+test "whatever a record holds, and however the disk fails, an append removes none of it" (
+  rest: List<u8>,
+  spells: List<Spell>,
+) {
+  all = pieces(3)
+  before = all[0] + rest + each(all[1], [])
+  Fs.files["P07.record"] = before
+  Fs.failing_calls = [each(0..25)] + spells.map(spell => Int(spell))
+  var is_saved = true
+  append("P07.record", all[2]) catch _ { is_saved = false }
+
+  after = Fs.files["P07.record"]
+  expect after.starts_with(before)
+  if is_saved { expect after == before + all[2] }
+}
 END
 
 stet add "$package" lab/beamlink
