@@ -14,6 +14,7 @@
 11. A changed byte in a record is always noticed, and no input, even forged, can crash or hang the reading or the table.
 12. Changing the budget never takes my link down, and never makes it forget a path.
 13. Records that I've already saved read just as before.
+14. Repairing a failed append as README.md says never removes a byte that was in my record before that append.
 
 ## Other rules
 - The airtime budget is one slot in any 20 in a row, unless the caller changes it. Unused probes aren't saved up, since a burst of them would itself stall the picture.

@@ -49,9 +49,10 @@ import lab/beamlink/walk { Walk }
 // Appends a piece to the record. If that fails, it repairs the file and tries once more.
 fn append(path: Path, piece: [u8]) {
   var file = io.open_appender(path)
+  size_before = file.size
   write(edit file, piece) catch e {
     Log.line("appending again, after: {e}")
-    file.cut_to(records.read(file.file.read_all()).used)
+    file.cut_to(size_before)
     write(edit file, piece)
   }
 }
@@ -104,7 +105,11 @@ P07,maze 1,5000.000,5000.000,3,0.400,1.000,0.000,keep
 
 Times are exact, and `start_ms` counts from slot 0. `skipped_ms` is the time that your own program skipped, which is also part of `total_ms`. If the log doesn't cover all of a trial, its verdict is `unknown` and the four columns before that are empty. A name is quoted just when it has a comma, a double quote, a carriage return or a line feed.
 
-Reading stops at the first piece that's cut short or damaged (`unreadable`), or that has another session name or slot length, or whose log doesn't start where the last one ended (`does_not_follow`). You get all the pieces before it, and nothing after. So if an append fails partway, cut the file back to `reading.used` bytes before you append that piece again.
+Reading stops at the first piece that's cut short or damaged (`unreadable`), or that has another session name or slot length, or whose log doesn't start where the last one ended (`does_not_follow`). You get all the pieces before it, and nothing after.
+
+**If an append fails,** cut the file back to the size that it had before that append, and then append the same piece again, as `append` does above. Never cut it any further. In particular, don't cut it to `reading.used`, since there may be good pieces after a damaged one.
+
+**If you don't know that size,** as after a crash or a restart, leave the file alone and start a new record in another file. Do the same if you give up on a piece, since no later piece would follow on.
 
 A changed byte is always noticed. There are two limits:
 - **A record that's cut exactly between pieces looks whole.** The trials in the lost pieces are absent, and any that reach into them are `unknown`.
@@ -249,5 +254,6 @@ These hold for any options and whatever the radio answers, provided that it retu
 - That an idle link treats its beams just as a busy one does, and that a healthy, busy link's log stays small, after a change of period too.
 - That the table has a row for each trial, in order, with its columns, times and quoting as described.
 - That a joined log has the very same `gaps` as one that was never taken, and that a forged piece is unreadable if it holds what saving never writes.
+- That the example's `append` removes no byte that was in the record, and adds just the whole piece if it succeeds, on a simulated disk that fails.
 - The size of a record, and that reading and the table are quick, even with 200,000 overlapping trials.
 - The simulation, whose indexes and arithmetic are checked at run time. It's flat, with one bounce off each wall, and hasn't been compared with a real room.
