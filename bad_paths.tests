@@ -1,9 +1,10 @@
 // Checks what the link does about a bad path, which answers probes and acknowledges no frame.
 import random
-import ./beamlink { Link, Options, Outcome, Pair, Path, Radio, Strength }
+import ./beamlink { Link, Options, Outcome, Pair, Path }
 import ./beams
 import ./ideal { IdealRadio, path_at, run, times }
-import ./simulation { Point, Pose, Room, RoomRadio }
+import ./jammed { jammed_link }
+import ./simulation { Point, Pose, Room }
 import ./trials { Span, Tolerance }
 
 const a = path_at(3, 5, 30)
@@ -209,39 +210,12 @@ test "wherever a bad path is, it's tried again after the caller's wait, and neve
   }
 }
 
-// A simulated room, in which interference takes every frame on a pair that's aimed along the direct
-// path. Several neighboring pairs then fail, and noise decides which of them a search finds.
-type JammedRadio { room: RoomRadio, without_walls: RoomRadio }
-
-fn JammedRadio.is_jammed(self, pair: Pair) -> Bool {
-  @without_walls.level(pair) >= @room.level(pair)
-}
-
-JammedRadio is Radio {
-  fn probe(edit self, pair: Pair) -> Strength? {
-    with Radio = edit @room { Radio.probe(pair) }
-  }
-
-  fn send(edit self, pair: Pair, frame: [u8]) -> Strength? {
-    if @is_jammed(pair) { return none }
-    with Radio = edit @room { Radio.send(pair, frame) }
-  }
-}
-
 test "in a noisy room with the direct path jammed, the link settles on a reflection" {
   var rng = random.new(1)
   for seed in 0..40 {
     at = Point { x: 2.0 + 5.5 * rng.float(), y: 0.5 + 5.0 * rng.float() }
     pose = Pose { at, heading: 360.0 * rng.float() }
-    var link = Link()
-    var radio = JammedRadio {
-      room: RoomRadio(Room {}, pose, seed),
-      without_walls: RoomRadio(Room { wall_loss: 1000.0 }, pose, seed),
-    }
-
-    with Radio = edit radio {
-      for _ in 0..5000 { _ = link.step("frame") }
-    }
+    link = jammed_link(Room {}, pose, seed, 5000)
 
     // The budget takes 5%, and finding the reflection may take 300 slots.
     expect link.log.count(:carried) >= 5000 - 250 - 300

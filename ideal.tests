@@ -23,6 +23,11 @@ pub IdealRadio is Radio {
   }
 }
 
+pub fn IdealRadio.add_bad(edit self, path: Path) {
+  @paths.push_unique(path)
+  @bad.push(path)
+}
+
 pub fn hear(paths: [Path], pair: Pair) -> Strength? {
   paths.filter(path => covers(pair, path.pair)).map(path => path.strength).max()
 }
