@@ -1,6 +1,6 @@
 // Checks the link's rules from the radio's side, with a radio whose answers make no physical sense.
 import random
-import ./beamlink { Link, Options, Outcome, Pair, Radio, Strength }
+import ./beamlink { Link, Options, Outcome, Pair, Path, Radio, Strength }
 import ./beams
 import ./records
 import ./trials { Span, Tolerance }
@@ -29,15 +29,35 @@ ErraticRadio is Radio {
 }
 
 // What was seen of the link just before a slot, and what it then did.
-data Slot { was_up: Bool, fallbacks: List<beamlink.Path>, call: Call, outcome: Outcome }
+data Slot {
+  was_up: Bool,
+  fallbacks: List<Path>,
+  left: Path?,  // The working path that it swapped away from, if it still owes that a try.
+  call: Call,
+  outcome: Outcome,
+}
 
 fn watch(options: Options, seed: Int) -> (Link, List<Slot>) {
   var link = Link(options), radio = ErraticRadio { rng: random.new(seed) }, slots = List<Slot>()
+  var left: Path? = none, is_working = false
   for at in 0..3000 {
-    (was_up, fallbacks) = (link.is_up(), copy link.fallbacks())
+    (before, fallbacks) = (link.path, copy link.fallbacks())
     outcome = with Radio = edit radio { link.step("frame") }
     expect radio.calls.size == at + 1
-    slots.push(Slot { was_up, fallbacks, call: radio.calls[at], outcome })
+    call = radio.calls[at]
+    slots.push(Slot { was_up: before is not none, fallbacks, left, call, outcome })
+
+    if call is :send(_, true) { (left, is_working) = (none, true) }
+    if link.path?.pair != before?.pair {
+      if is_working and link.is_up() { left = before }
+      is_working = false
+    }
+
+    // It has had its try once the link has probed it while down, or has swapped back to it.
+    if left is some(path)
+        and ((before is none and call == :probe(path.pair)) or link.path?.pair == path.pair) {
+      left = none
+    }
   }
 
   (link, slots)
@@ -68,12 +88,30 @@ test "each outage tries the fallbacks by strength, and only then searches" (
     if slots[at].was_up or not slots[at - 1].was_up { continue }
     expect slots[at - limit * 2 + 1..at].count(slot => slot.outcome == :lost) >= limit
 
-    ranked = slots[at - 1].fallbacks.sorted_by(path => -Int(path.strength))
+    // The path that the link left takes its turn among them, and goes first in a tie.
+    var ranked = copy slots[at - 1].fallbacks
+    if slots[at].left is some(left) and not ranked.any(path => path.pair == left.pair) {
+      ranked.insert(0, left)
+    }
+
+    ranked.sort_by(path => -Int(path.strength))
     for n, slot in slots[at..] {
       if slot.was_up { break }
+      expect slot.outcome == if n < ranked.size { :fallback } else { :search }
       if n < ranked.size { expect slot.call == :probe(ranked[n].pair) }
       if n == ranked.size { expect slot.call == :probe(beams.wide_pair(0)) }
     }
+  }
+}
+
+test "a link that has left a working path never searches without trying it" (
+  seed: Int,
+  period: SmallPeriod,
+  limit: SmallLimit,
+) {
+  (_, slots) = watch(Options { probe_period: period, miss_limit: limit }, seed)
+  for slot in slots {
+    if slot.outcome == :search { expect slot.left is none }
   }
 }
 
