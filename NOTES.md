@@ -15,6 +15,7 @@
 12. Changing the budget never takes my link down, and never makes it forget a path.
 13. Records that I've already saved read just as before.
 14. Repairing a failed append as README.md says never removes a byte that was in my record before that append.
+15. If my link leaves a working path for one that carries nothing, it tries the path that it left before any search.
 
 ## Other rules
 - The airtime budget is one slot in any 20 in a row, unless the caller changes it. Unused probes aren't saved up, since a burst of them would itself stall the picture.
@@ -27,6 +28,8 @@
 - There's no default tolerance. The caller says how much interruption a trial can bear.
 - A frame whose acknowledgment is lost is logged as lost, though it may have arrived. A receiver that minds repeats has to number its frames.
 - A fallback gets one probe after a blockage. If that fails, it's forgotten until a search finds it again.
+- The working path that the link left goes before a fallback of the same strength. If it's a fallback too, it gets just one probe, in that fallback's turn. Its beams don't turn with the head.
+- If the link swaps back to the path that it left, that counts as its try. Should it then carry nothing, it has failed like any other pair.
 - While the link is up, a fallback that moves by one beam is followed, as long as it's still usable there.
 - A path that reaches the headset within two narrow beams of the one in use, or of a stronger fallback, isn't kept as a fallback, since one arm would block both.
 - The link swaps to a path that's stronger by more than `switch_margin` without waiting for a blockage, unless that pair is in its wait after a failure. It does so at once for a neighbor or a fallback, and for a search's find once that's been narrowed down and measured again. A swap costs no slot.

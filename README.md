@@ -201,7 +201,8 @@ In a simulated hour of walking (bench/main.stet), probes took 5.04% of the airti
 ### Pairs that carry no frames
 A pair can answer probes and still carry nothing, as when interference hits only frames. It has *failed* if the link comes up on it or swaps to it, and then goes down with no frame acknowledged there, not even an empty one. Losing a pair after an acknowledgment is an ordinary blockage.
 
-- A link that's up doesn't swap to a pair that failed within the last `retry_after` steps. Skipped slots don't count. After that wait it's like any other pair, so trying one that's still bad costs three frames each time.
+- A link that's up doesn't swap to a pair that failed within the last `retry_after` steps. Skipped slots don't count. After that wait it's like any other pair, so trying one that's still bad costs three frames each time, and a probe to get back.
+- If the link swaps away from a pair on which a frame was acknowledged, and goes down before another is, the pair that it left gets one probe before any search, however close the two are. It takes its turn among the fallbacks by its remembered strength, and the slot is logged as `fallback`, though `link.fallbacks()` needn't list it.
 - A failed pair is a *suspect* until it carries a frame, or until its wait is over and another pair has carried one. A link that's down tries every other usable pair that a full search finds before any suspect. If they all fail, it keeps trying them in turn, at 31 slots each.
 
 The link remembers only the latest 16 failed pairs. And it's the pair of beams that's remembered, so a wearer who moves may meet the same bad path sooner, on another pair. A good path that shares its wide pair with a failed one may stay hidden.

@@ -87,6 +87,7 @@ pub type Link {
   search: Search,
   candidate: Pair?,  // A find of the search that has to be measured again before it's swapped in.
   spares: Fallbacks,
+  left: Path?,  // The working path that it swapped away from, until that's tried or another works.
   failures: Failures,
   is_acknowledged: Bool,   // Whether a frame has got through since the link moved to this pair.
   has_searched_all: Bool,  // Whether a search has run its whole round since a frame got through.
@@ -97,7 +98,9 @@ pub type Link {
   claim 0 <= @misses < @options.miss_limit
   claim @failures.retry_after == @options.retry_after
   claim if @is_acknowledged {
-    @path is not none
+    @path is some(path)
+      and not @failures.suspects(path.pair)
+      and @left is none
       and not @has_searched_all
       and every failure in @failures.items { failure.step <= @failures.worked_at }
   }
@@ -108,6 +111,10 @@ pub type Link {
   claim @spares.center.width == :narrow
   claim every spare in @spares.paths() {
     spare.pair.width == :narrow and spare.strength >= @options.usable
+  }
+
+  claim if @left is some(left) {
+    left.pair.width == :narrow and @path?.pair != left.pair and not @failures.suspects(left.pair)
   }
 
   // This isn't a claim on the type, since it's false for a moment while the link follows a turn.
@@ -150,6 +157,7 @@ pub fn Link.new(options: Options = Options {}) -> Link {
     search: Search(),
     candidate: none,
     spares: Fallbacks(),
+    left: none,
     failures: Failures(options.retry_after),
     is_acknowledged: false,
     has_searched_all: false,
@@ -165,13 +173,23 @@ internal fn Link.sends_since_probe(self) -> Int {
 
 spec fn Link.is_on(self, pair: Pair) -> Bool { @path is some(path) and path.pair == pair }
 
-// The paths that would be tried after a blockage, strongest first.
+// The paths that are kept to be tried after a blockage, strongest first.
 pub fn Link.fallbacks(self) -> [Path] {
   claim every j in 0..result.size {
     every i in 0..j { result[i].strength >= result[j].strength }
   }
 
   @spares.paths()
+}
+
+// What a link that's down probes before any search, in order. That's the fallbacks, and the path
+// that it left, unless that's one of them already.
+internal spec fn Link.reserves(self) -> [Path] {
+  spares = @fallbacks()
+  left = @left else return spares
+  if spares.any(spare => spare.pair == left.pair) { return spares }
+  at = spares.find_where(spare => spare.strength <= left.strength) else spares.size
+  spares[..at] + [left] + spares[at..]
 }
 
 // Whether no fallback arrives beside the path in use, where the same arm would block it.
@@ -307,13 +325,42 @@ pub fn Link.step(edit self, frame: [u8]) -> Outcome uses Radio {
     }
   }
 
-  // A blockage loses no fallback. They're then tried from the front, before any search.
+  // A working path that it swaps away from is remembered, however close the new one is, until a
+  // frame gets through or the link has tried it again.
+  claim if old @is_acknowledged and old @path is some(from) and @path is some(to) {
+    to.pair == from.pair or @left == from
+  }
+
+  claim if @left != old @left and @left is some(left) {
+    result == :upkeep and old @is_acknowledged and old @path == left
+  }
+
+  claim if old @left is some(left) {
+    (@left is none)
+      == (Radio.send returned some(_)
+        or @is_on(left.pair)
+        or (result == :fallback and Radio.probe(left.pair) called))
+  }
+
+  // It never searches while there's a fallback, or a path that it left, still to be tried.
+  claim (result == :search)
+    == (not old @is_up() and (old self).fallbacks().is_empty() and old @left is none)
+
+  // A blockage loses no fallback. They're then tried from the front, with the path that was left.
   claim if Radio.send called { @fallbacks() == (old self).fallbacks() }
-  claim (result == :search) == (not old @is_up() and (old self).fallbacks().is_empty())
-  claim if not old @is_up() and (old self).fallbacks().first() is some(strongest) {
+  claim if not old @is_up() and (old self).reserves().first() is some(strongest) {
     result == :fallback
       and Radio.probe(strongest.pair) called
-      and @fallbacks() == (old self).fallbacks()[1..]
+      and (@is_up() or @reserves() == (old self).reserves()[1..])
+  }
+
+  // Coming up keeps the others, apart from any that arrive beside the path that was left.
+  claim if result == :fallback and (old self).fallbacks().first() is some(strongest) {
+    if Radio.probe(strongest.pair) called {
+      @fallbacks() == (old self).fallbacks()[1..]
+    } else {
+      every spare in (old self).fallbacks() { @accounts_for(spare) }
+    }
   }
 
   claim if result == :fallback {
@@ -406,6 +453,7 @@ fn Link.send(edit self, pair: Pair, frame: [u8]) -> Outcome {
     if not @is_acknowledged {
       @is_acknowledged = true
       @has_searched_all = false
+      @left = none
       @failures.acknowledge(pair)
     }
 
@@ -427,12 +475,12 @@ fn Link.send(edit self, pair: Pair, frame: [u8]) -> Outcome {
   :lost
 }
 
-// Spends a slot on getting the link up again. Each fallback gets one try, and then is forgotten.
+// Spends a slot on getting the link up again. Each reserve gets one try, and then is forgotten.
 fn Link.recover(edit self) -> Outcome {
   proved require not @is_up()
   claim if (old self).trusts_fallbacks() { @trusts_fallbacks() }
 
-  if @spares.take_strongest() is some(spare) {
+  if @take_reserve() is some(spare) {
     if @probe(spare.pair) is some(strength) { @connect(Path { pair: spare.pair, strength }) }
     return :fallback
   }
@@ -447,11 +495,27 @@ fn Link.recover(edit self) -> Outcome {
   :search
 }
 
+fn Link.take_reserve(edit self) -> Path? {
+  claim result == (old self).reserves().first()
+  claim if result is not none { @reserves() == (old self).reserves()[1..] }
+
+  if @left is some(left)
+      and @fallbacks().all(spare => spare.pair != left.pair and spare.strength <= left.strength) {
+    return @left.take()
+  }
+
+  spare = try @spares.take_strongest()
+  if @left?.pair == spare.pair { @left = none }
+  spare
+}
+
 fn Link.connect(edit self, path: Path) {
-  proved require path.pair.width == :narrow
+  proved require not @is_up() and path.pair.width == :narrow and @left?.pair != path.pair
   claim @path == if path.strength >= @options.usable { some(path) } else { old @path }
 
-  if path.strength >= @options.usable { @path = path }
+  if path.strength < @options.usable { return }
+  @path = path
+  @spares.forget_near(path.pair)
 }
 
 // Spends a slot of the budget.
@@ -586,10 +650,15 @@ fn Link.consider(edit self, current: Path, found: Path) {
 }
 
 fn Link.switch(edit self, from: Path, to: Path) {
-  proved require from.pair.width == :narrow and to.pair.width == :narrow
+  proved require @path == from and to.pair.width == :narrow
   claim @has_fallbacks_apart()
 
-  if to.pair != from.pair { @is_acknowledged = false }
+  if @is_acknowledged and to.pair != from.pair {
+    @is_acknowledged = false
+    @left = from
+  }
+
+  if @left?.pair == to.pair { @left = none }
   @path = to
   @spares.forget_near(to.pair)
   @keep(to, from)

@@ -21,6 +21,10 @@ pub type Failures {
   pub readonly worked_at: Size,       // When the link last began to get frames through.
 }
   claim @items.size <= capacity
+  claim every j in 0..@items.size {
+    every i in 0..j { @items[i].pair != @items[j].pair }
+  }
+
   claim @worked_at <= @step and every failure in @items { failure.step <= @step }
 
 pub fn Failures.new(retry_after: StepCount = 0) -> Failures {
@@ -80,7 +84,7 @@ pub fn Failures.record(edit self, pair: Pair) {
 
 // Takes note that frames have begun to get through on this pair.
 pub fn Failures.acknowledge(edit self, pair: Pair) {
-  claim @is_same_history(old self)
+  claim @is_same_history(old self) and not @suspects(pair)
   claim every other: Pair { (old self).suspects(other) or not @suspects(other) }
 
   @worked_at = @step

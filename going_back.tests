@@ -1,6 +1,6 @@
 // Checks that the link goes back to a working path that it left for one that carries nothing.
-import ./beamlink { Link, Outcome }
-import ./ideal { IdealRadio, path_at, run }
+import ./beamlink { Link, Path, Outcome }
+import ./ideal { IdealRadio, path_at, run, times }
 import ./jammed { jammed_link }
 import ./simulation { Point, Pose, Room }
 import ./trials { Span, Tolerance }
@@ -34,4 +34,49 @@ test "retrying a jammed direct path spoils no trial, though a reflection arrives
   pose = Pose { at: Point { x: 5.29, y: 3.15 }, heading: 178.0 }
   link = jammed_link(Room {}, pose, each(1, 2, 3), 200_000)
   expect not trials.is_spoiled(link.log, Span { start: 150_000, end: 200_000 }, tolerance)
+}
+
+const working = path_at(3, 5, 20)
+const bad_neighbor = path_at(4, 5, 30)
+
+// Returns a link that has just swapped from the working path to its bad neighbor.
+fn just_swapped(walls: [Path] = []) -> (Link, IdealRadio) {
+  var link = Link(), radio = IdealRadio { paths: [working] }
+  _ = run(edit link, edit radio, 100)
+  radio.paths.extend(walls)
+  _ = run(edit link, edit radio, 6000)
+  expect link.fallbacks() == walls
+
+  radio.add_bad(bad_neighbor)
+  while link.path == working { _ = run(edit link, edit radio, 1) }
+  expect link.path == bad_neighbor
+  radio.probed.clear()
+  (link, radio)
+}
+
+test "the path that was left gets one probe, in its turn among the fallbacks" {
+  (stronger, weaker) = (path_at(12, 20, 21), path_at(26, 12, each(15, 20)))
+  var (link, radio) = just_swapped([stronger, weaker])
+  radio.paths = [Path { ..working, strength: 7 }]
+  expect run(edit link, edit radio, 7) == times(3, :lost) + times(3, :fallback) + [:search]
+  expect radio.probed[..3] == [stronger.pair, working.pair, weaker.pair]
+}
+
+test "the path that was left keeps its turn when a stronger fallback carries nothing either" {
+  stronger = path_at(12, 20, 21)
+  var (link, radio) = just_swapped([stronger])
+  radio.add_bad(stronger)
+  for _ in 0..2 {
+    expect run(edit link, edit radio, 4) == times(3, :lost) + [:fallback]
+  }
+
+  expect link.path == working
+}
+
+test "the path that was left is forgotten once the new one has acknowledged a frame" {
+  var (link, radio) = just_swapped()
+  radio.bad = []
+  _ = run(edit link, edit radio, 1, each("frame", ""))
+  radio.bad = [bad_neighbor]
+  expect run(edit link, edit radio, 4) == times(3, :lost) + [:search]
 }

@@ -33,9 +33,10 @@ pub fn count_upkeep(edit link: Link, actions: [Action], shortest: Period) -> Int
 }
 
 // Runs a link that's down for this many slots, or until it's up. Its probes begin with its
-// fallbacks, strongest first, and it doesn't search until it has tried them all.
+// fallbacks and any working path that it left, strongest first, and it doesn't search until it has
+// tried them all.
 pub fn recover(edit link: Link, frame: [u8], slots: Size) -> List<Outcome> {
-  spec ranked = (old link).fallbacks()
+  spec ranked = (old link).reserves()
   claim result.size == slots or link.is_up()
   claim Radio.probe.calls.size == result.size
   claim every at, outcome in result {
@@ -49,7 +50,7 @@ pub fn recover(edit link: Link, frame: [u8], slots: Size) -> List<Outcome> {
   var outcomes = List<Outcome>()
   while outcomes.size < slots and not link.is_up() {
     invariant outcomes.size <= slots and Radio.probe.calls.size == outcomes.size
-    invariant link.fallbacks() == ranked[min(outcomes.size, ranked.size)..]
+    invariant link.is_up() or link.reserves() == ranked[min(outcomes.size, ranked.size)..]
 
     // The probes so far have gone down the ranking, and then on to the search.
     invariant every at, outcome in outcomes {
