@@ -1,12 +1,15 @@
 // Checks that a strong path doesn't hide the reflections in other wide pairs from a wearer who
 // stands still. That takes the simulated room, since an ideal beam hears nothing outside itself.
-import ./beamlink { Link, Radio }
-import ./jammed { jammed_link }
+import random
+import ./beamlink { Link, Pair, Radio }
+import ./jammed { JammedRadio, jammed_link }
 import ./simulation { Point, Pose, Room, RoomRadio }
 import ./trials { Span, Tolerance }
 
 const lab = Room {}
 const hall = Room { width: 12.0, depth: 10.0, base: Point { x: 6.0, y: 5.0 } }
+const booth = Room { width: 3.0, depth: 3.0, base: Point { x: 0.2, y: 0.2 } }
+const corridor = Room { width: 20.0, depth: 2.0, base: Point { x: 0.5, y: 1.0 } }
 
 fn run(edit link: Link, edit radio: RoomRadio, steps: Size) {
   with Radio = edit radio {
@@ -33,4 +36,93 @@ test "a wearer who faces the base has a fallback, so a raised arm takes no searc
   trial = Span { start: 50_000, end: 51_000 }
   expect link.log.count(:search) == 0
   expect not trials.is_spoiled(link.log, trial, Tolerance { longest: 20, total: 100 })
+}
+
+fn pose_in(room: Room, edit rng: random.Rng) -> Pose {
+  (across, along) = (0.05 + 0.9 * rng.float(), 0.05 + 0.9 * rng.float())
+  Pose {
+    at: Point { x: room.width * across, y: room.depth * along },
+    heading: 360.0 * rng.float(),
+    arm: if rng.chance(0.5) { 360.0 * rng.float() } else { none },
+  }
+}
+
+data Peak { pair: Pair, level: F64 }
+
+// The plain way to find a room's paths: try all 1,024 pairs, for those that beat their neighbors.
+fn peaks_of(radio: RoomRadio) -> List<Peak> {
+  var peaks = List<Peak>()
+  for at in 0..1024 {
+    pair = Pair { base: u8(at / 32), headset: u8(at % 32) }
+    level = radio.level(pair)
+    if beamlink.Nudge.all.all(nudge => radio.level(pair.nudged(nudge)) < level) {
+      peaks.push(Peak { pair, level })
+    }
+  }
+
+  peaks
+}
+
+fn apart(a: Int, b: Int) -> Int { min((a - b).floor_mod(32), (b - a).floor_mod(32)) }
+
+fn are_within(beams: Int, a: Pair, b: Pair) -> Bool {
+  apart(a.base, b.base) <= beams and apart(a.headset, b.headset) <= beams
+}
+
+// README.md's limits on what a search finds.
+fn may_hide(other: Peak, peak: Peak) -> Bool {
+  (a, b) = (other.pair, peak.pair)
+  (a.base / 8, a.headset / 8) == (b.base / 8, b.headset / 8)
+    or are_within(3, a, b)
+    or other.level > peak.level + 17.0
+}
+
+fn findable(peaks: [Peak]) -> List<Peak> {
+  peaks.filter(
+    peak => peak.level >= 12.0 and peaks.all(other => other == peak or not may_hide(other, peak))
+  )
+}
+
+test "wherever the wearer stands, every path within README.md's limits is found" (seed: Int) {
+  room = each(lab, hall, booth, corridor)
+  var rng = random.new(seed), link = Link(), radio = RoomRadio(room, pose_in(room, edit rng), seed)
+  peaks = peaks_of(radio)
+
+  // Of two that arrive within two beams, only one is kept, and each may be heard a beam to its
+  // side.
+  var missing = findable(peaks).filter(peak => {
+    peaks.all(other => other == peak or apart(other.pair.headset, peak.pair.headset) > 4)
+  })
+
+  while not missing.is_empty() and link.log.end < 100_000 {
+    run(edit link, edit radio, 500)
+    known = link.fallbacks().map(path => path.pair) + [link.path?.pair else continue]
+    missing.retain(peak => not known.any(pair => are_within(1, pair, peak.pair)))
+  }
+
+  expect missing == []
+}
+
+fn carries_a_frame(edit radio: JammedRadio, steps: Size) -> Bool {
+  var link = Link()
+  with Radio = edit radio {
+    for _ in 0..steps {
+      if link.step("frame") == :carried { return true }
+    }
+  }
+
+  false
+}
+
+test "wherever the wearer stands, a jammed link gets to a reflection within those limits" (
+  seed: Int,
+) {
+  room = each(lab, hall, booth, corridor)
+  var rng = random.new(seed)
+  for _ in 0..40 {
+    pose = pose_in(room, edit rng)
+    var radio = JammedRadio(room, pose, seed)
+    if carries_a_frame(edit radio, 2000) { continue }
+    expect findable(peaks_of(RoomRadio(room, pose, seed))).all(peak => radio.is_jammed(peak.pair))
+  }
 }

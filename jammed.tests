@@ -13,7 +13,7 @@ pub fn JammedRadio.new(room: Room, pose: Pose, seed: Int) -> JammedRadio {
   }
 }
 
-fn JammedRadio.is_jammed(self, pair: Pair) -> Bool {
+pub fn JammedRadio.is_jammed(self, pair: Pair) -> Bool {
   @without_walls.level(pair) >= @room.level(pair)
 }
 
