@@ -16,13 +16,14 @@
 13. Records that I've already saved read just as before.
 14. Repairing a failed append as README.md says never removes a byte that was in my record before that append.
 15. If my link leaves a working path for one that carries nothing, it tries the path that it left before any search.
+16. A strong, clear reflection in a wide pair of its own gets found while I stand still, within the limits that README.md gives.
 
 ## Other rules
 - The airtime budget is one slot in any 20 in a row, unless the caller changes it. Unused probes aren't saved up, since a burst of them would itself stall the picture.
 - If the period is set several times between two steps, only the last one counts. So a shorter period that's taken back before the next step brings no probe.
 - The link is up from the probe that finds a usable pair until three frames in a row go unacknowledged, unless the caller changes that number.
 - While the link is down, every slot is a probe. So with no path at all, searching takes all the airtime.
-- A search finds one path in each wide pair. A second one there stays hidden until the wearer moves, even if the first has failed or is too weak to use.
+- A search usually finds just one path in each wide pair. A second one there can stay hidden until the wearer moves, even if the first has failed or is too weak to use.
 - Probes have to be heard about 24 dB below `usable`. The link never falls back on trying narrow pairs one by one.
 - An idle link's log grows until it's taken, by 3.6 million entries an hour in slots of 100 microseconds.
 - There's no default tolerance. The caller says how much interruption a trial can bear.

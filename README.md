@@ -194,9 +194,19 @@ A link that's down goes on probing in every slot, and the new period applies fro
 A slot's outcome is `carried`, `idle` (an empty frame), `upkeep` (a probe while the link was up), `lost`, `fallback` or `search` (probes while it was down), or `skipped`.
 
 ## How it works
-Each end has 4 wide beams, which halve three times into 32 narrow ones. A search usually finds a narrow pair in 28 probes, out of 1,024 pairs. While the link is up, the budget goes to the neighbors of the pair in use, to measuring up to four fallbacks again, and to a slow search for more. The fallbacks turn with the head. A search finds one path in each wide pair, so it can miss a reflection that runs close to a stronger path.
+Each end has 4 wide beams, which halve three times into 32 narrow ones. A search usually finds a narrow pair in 28 probes, out of 1,024 pairs. While the link is up, the budget goes to the neighbors of the pair in use, to measuring up to four fallbacks again, and to a slow search for more. The fallbacks turn with the head.
 
 In a simulated hour of walking (bench/main.stet), probes took 5.04% of the airtime. A blockage costs 4 slots if the first fallback works, and about 31 if it takes a search, as about four in ten do. The link's own work takes about 5 ns a slot, and that hour's log had about 7,000 entries. Idle slots between probes need entries of their own, so a link that's mostly idle logs two entries for each probe.
+
+### Paths that can stay hidden
+A beam also hears a strong path that lies just outside it, and that glare can outshine a reflection. So the search looks more closely beside a pair that has failed and, while the wearer keeps still, beside the paths that it found in its last round. With the default options, a standing wearer's reflections are found within 100,000 steps, and nearly always within 50,000.
+
+No quick search finds every path. One can stay hidden until the wearer moves if:
+- it shares its wide pair with another path, even one that has failed;
+- it's within three narrow beams of another path, at both ends; or
+- it's too faint beside what the strongest path leaks into every beam. In the simulation, whose beams leak at -30 dB, that begins at about 17 dB below the strongest path, and hides about one in six at 25 dB below.
+
+A path that's found still isn't kept as a fallback if it reaches the headset within two beams of the one in use, or of a stronger fallback.
 
 ### Pairs that carry no frames
 A pair can answer probes and still carry nothing, as when interference hits only frames. It has *failed* if the link comes up on it or swaps to it, and then goes down with no frame acknowledged there, not even an empty one. Losing a pair after an acknowledgment is an ordinary blockage.
@@ -247,7 +257,9 @@ These hold for any options and whatever the radio answers, provided that it retu
 `step`, the two trial calls, reading and the table always end. Indexes and arithmetic in the link, the log, the trial calls, records and the table are proved safe, apart from counters such as the slot number, which is checked at run time and would panic at 2^63.
 
 ## What's only tested
-- That the search finds a good pair (against trying all 1,024), returns a pair that it really measured, and ends each round within 208 probes.
+- That the search finds a good pair (against trying all 1,024), returns a pair that it really measured, and ends each round within 464 probes.
+- That a standing wearer's paths of 12 dB or more are found, apart from those that can stay hidden, at drawn poses in four rooms. With the direct path jammed, the link gets to one of them.
+- That at most 620 of 1,200 five-second trials are spoiled on 50 simulated walks, at a tolerance of 20 slots at a time and 100 in all.
 - That bad paths are tried in turn, that the link gets to one that works or heals among up to 16, and that it goes back to a stronger one after the wait. With the direct path jammed in the simulated lab, it settles on a reflection.
 - That tracking keeps up with a turning head, and that reflections are found, followed from beam to beam, and worth having. The proofs cover the decision to keep a path, but not that every path which is measured gets that far.
 - That the link is never down for more than 21 ms while some pair is clearly usable, on simulated walks in five rooms.

@@ -154,7 +154,7 @@ pub fn Link.new(options: Options = Options {}) -> Link {
     sends_due: 0,
     sends_over: 0,
     turn: 0,
-    search: Search(),
+    search: Search(options.usable),
     candidate: none,
     spares: Fallbacks(),
     left: none,
@@ -468,7 +468,7 @@ fn Link.send(edit self, pair: Pair, frame: [u8]) -> Outcome {
     @misses = 0
 
     // What the search had heard is from before the blockage.
-    @search = Search()
+    @search = Search(@options.usable)
     @candidate = none
   }
 
@@ -660,6 +660,7 @@ fn Link.switch(edit self, from: Path, to: Path) {
 
   if @left?.pair == to.pair { @left = none }
   @path = to
+  @search.note_swap(to.pair)
   @spares.forget_near(to.pair)
   @keep(to, from)
 }

@@ -71,6 +71,18 @@ pub fn Pair.covers(self, narrow: Pair) -> Bool {
     and 0 <= Int(narrow.headset) - @headset < @width.directions
 }
 
+// Whether a narrow pair lies inside this one or within a beam's width of it, at both ends. A beam
+// fades gradually past its edge, so it still hears a strong path there.
+pub fn Pair.overhears(self, narrow: Pair) -> Bool {
+  size = Int(@width.directions)
+  (Int(narrow.base) - @base + size).floor_mod(direction_count) < 3 * size
+    and (Int(narrow.headset) - @headset + size).floor_mod(direction_count) < 3 * size
+}
+
+pub fn Pair.shares_wide_pair(self, other: Pair) -> Bool {
+  @base / 8 == other.base / 8 and @headset / 8 == other.headset / 8
+}
+
 // Whether one nudge takes the other pair to this one.
 pub fn Pair.is_neighbor_of(self, other: Pair) -> Bool {
   Nudge.all.any(nudge => self == other.nudged(nudge))

@@ -47,3 +47,10 @@ test "two pairs arrive near each other if they're within two directions at the h
     }
   }
 }
+
+test "a pair overhears what's within its own width at both ends, even around the circle" {
+  pair = Pair { base: 0, headset: 28, width: :medium }
+  narrow = Pair { base: u8(each(0..32)), headset: u8(each(0..32)) }
+  expect pair.overhears(narrow)
+    == (narrow.base is 28..=31 | 0..=7 and narrow.headset is 24..=31 | 0..=3)
+}

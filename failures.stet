@@ -6,7 +6,7 @@
 
 import ./beams { Pair }
 
-// A search finds one path in each wide pair, so this is enough to give them all a turn.
+// A search usually finds one path in each wide pair, so this is enough to give them all a turn.
 const capacity = 16
 
 pub type StepCount = Int where it >= 0
@@ -48,6 +48,10 @@ pub fn Failures.suspects(self, pair: Pair) -> Bool {
   }
 
   @items.any(failure => failure.pair == pair and @is_suspect(failure))
+}
+
+pub fn Failures.has_suspect_near(self, beams: Pair) -> Bool {
+  @items.any(failure => beams.overhears(failure.pair) and @is_suspect(failure))
 }
 
 // Orders beams by the latest failure of a suspect that they cover. It's 0 if they cover none.

@@ -1,6 +1,6 @@
 import random
 import ./beamlink { Radio }
-import ./ideal { hear }
+import ./ideal { hear, path_at }
 import ./simulation { Point, Pose, Room, RoomRadio }
 
 test "any lone path is found in 28 probes, from wide to narrow" {
@@ -52,7 +52,9 @@ test "whatever it hears, it returns the best of four narrow pairs, and a round a
   for at in 0..1000 {
     pair = search.next_pair()
     if pair == wide_pair(0) { round_start = at }
-    expect at - round_start < 16 + 16 * 12
+
+    // The first round knows of no glare.
+    expect at - round_start < 16 + 16 * if round_start == 0 { 12 } else { 28 }
 
     reading: Strength? = if rng.chance(silence) { none } else { i8(rng.between(-128, 127)) }
     if pair.width != :narrow { expect heard.is_empty() }
@@ -63,6 +65,49 @@ test "whatever it hears, it returns the best of four narrow pairs, and a round a
       heard.clear()
     }
   }
+}
+
+// Runs a round, on beams that also hear a path that's just outside them, though 5 dB weaker.
+// Returns what it found.
+fn round_with_glare(
+  edit search: Search,
+  paths: [Path],
+  failures: Failures = Failures(),
+) -> List<Path> {
+  glare = paths.flat_map(path => beams.Nudge.all.map(nudge => Path {
+    pair: path.pair.nudged(nudge),
+    strength: path.strength - 5,
+  }))
+
+  var found = List<Path>()
+  loop {
+    if search.record(hear(paths + glare, search.next_pair()), failures) is some(path) {
+      found.push(path)
+    }
+
+    if search.is_between_rounds() { return found }
+  }
+}
+
+const at_edge = path_at(7, 3, 30)
+const its_glare = path_at(8, 3, 25)
+const outshone = path_at(13, 5, 20)
+
+test "the second round looks past the glare of the first one's finds, unless the link has moved" {
+  (swapped_to, has_moved) =
+    each((at_edge.pair.nudged(:headset_left), false), (Pair { base: 7, headset: 5 }, true))
+  var search = Search()
+  expect round_with_glare(edit search, [at_edge, outshone]) == [at_edge, its_glare]
+  search.note_swap(swapped_to)
+  expect round_with_glare(edit search, [at_edge, outshone]).has(outshone) == not has_moved
+}
+
+test "even the first round looks past a suspect's glare, and gives the clear path first" {
+  var search = Search(), failures = Failures()
+  failures.begin_step()
+  failures.record(at_edge.pair)
+  expect round_with_glare(edit search, [at_edge, outshone], failures)
+    == [outshone, its_glare, at_edge]
 }
 
 // The plain version: try every narrow pair.

@@ -7,7 +7,7 @@ import beamlink/walk { Walk }
 // A path this strong measures as usable whatever the noise.
 const surely_usable = 9.0
 
-// The longest that one round of a search can take is 16 + 16 * 12 slots.
+// A round of a search takes at most 16 + 16 * 12 slots, unless it has glare to look past.
 const longest_wait_ms = 21
 
 data Case { name: Str, room: Room, reflects_well: Bool }
