@@ -237,6 +237,7 @@ These hold for any options and whatever the radio answers, provided that it retu
 
 **Fallbacks**
 - After a blockage, the fallbacks are probed one by one, strongest first by their remembered strength, until one is usable. No search begins while one is left.
+- If the link has swapped away from a working pair, and no frame has been acknowledged since, that pair takes its turn among them, unless the link has already tried it again. No search begins before that, and the link comes up on it if it's usable.
 - Each is a narrow pair whose remembered strength reaches `usable`. None arrives within two directions of another, or of the path in use.
 - Whenever the link moves to a neighbor at the headset, the fallbacks turn with it. What's proved is that the move loses none without a reason, such as turning onto a suspect. That each ends up on the right beams is only tested.
 - Sending a frame, or losing one, forgets no fallback. A routine probe that leaves the path alone gives up on one at most, apart from any that give way to one that's at least as strong.

@@ -185,11 +185,21 @@ pub fn Link.fallbacks(self) -> [Path] {
 // What a link that's down probes before any search, in order. That's the fallbacks, and the path
 // that it left, unless that's one of them already.
 internal spec fn Link.reserves(self) -> [Path] {
+  claim every spare in @fallbacks() { result.has(spare) }
+  claim if @left is some(left) { result.any(reserve => reserve.pair == left.pair) }
+  claim every at in 1..result.size { result[at - 1].strength >= result[at].strength }
+
   spares = @fallbacks()
   left = @left else return spares
   if spares.any(spare => spare.pair == left.pair) { return spares }
   at = spares.find_where(spare => spare.strength <= left.strength) else spares.size
   spares[..at] + [left] + spares[at..]
+}
+
+// The path that's owed a try, after a routine probe that leaves the link on this pair.
+spec fn Link.left_after_upkeep(self, pair: Pair?) -> Path? {
+  owed = if @is_acknowledged { @path } else { @left }
+  if owed?.pair == pair { none } else { owed }
 }
 
 // Whether no fallback arrives beside the path in use, where the same arm would block it.
@@ -478,6 +488,14 @@ fn Link.send(edit self, pair: Pair, frame: [u8]) -> Outcome {
 // Spends a slot on getting the link up again. Each reserve gets one try, and then is forgotten.
 fn Link.recover(edit self) -> Outcome {
   proved require not @is_up()
+  claim if (old self).fallbacks().first() is some(strongest) {
+    if Radio.probe(strongest.pair) called {
+      @fallbacks() == (old self).fallbacks()[1..]
+    } else {
+      every spare in (old self).fallbacks() { @accounts_for(spare) }
+    }
+  }
+
   claim if (old self).trusts_fallbacks() { @trusts_fallbacks() }
 
   if @take_reserve() is some(spare) {
@@ -498,6 +516,12 @@ fn Link.recover(edit self) -> Outcome {
 fn Link.take_reserve(edit self) -> Path? {
   claim result == (old self).reserves().first()
   claim if result is not none { @reserves() == (old self).reserves()[1..] }
+  claim if result is some(taken) and (old self).fallbacks().first()?.pair == taken.pair {
+    @fallbacks() == (old self).fallbacks()[1..]
+      and every spare in @fallbacks() { not spare.pair.arrives_near(taken.pair) }
+  } else {
+    @fallbacks() == (old self).fallbacks()
+  }
 
   if @left is some(left)
       and @fallbacks().all(spare => spare.pair != left.pair and spare.strength <= left.strength) {
@@ -512,6 +536,10 @@ fn Link.take_reserve(edit self) -> Path? {
 fn Link.connect(edit self, path: Path) {
   proved require not @is_up() and path.pair.width == :narrow and @left?.pair != path.pair
   claim @path == if path.strength >= @options.usable { some(path) } else { old @path }
+  claim every spare in (old self).fallbacks() { @accounts_for(spare) }
+  claim if every spare in (old self).fallbacks() { not spare.pair.arrives_near(path.pair) } {
+    @fallbacks() == (old self).fallbacks()
+  }
 
   if path.strength < @options.usable { return }
   @path = path
@@ -526,6 +554,21 @@ fn Link.keep_up(edit self, current: Path) -> Outcome {
   claim if (old self).has_fallbacks_apart() { @has_fallbacks_apart() }
   claim if (old self).trusts_fallbacks() { @trusts_fallbacks() }
   claim @is_acknowledged == (old @is_acknowledged and @is_on(current.pair))
+  claim @left == (old self).left_after_upkeep(@path?.pair)
+  claim Radio.probe.calls.size == 1 and Radio.send never called
+  claim @sends_due == @options.probe_period - 1 and @sends_over == 0
+  claim if @path is some(to) and to != current {
+    (old self).prefers(to, current)
+      and every Radio.probe(pair) returned reading { pair == to.pair and reading == to.strength }
+  }
+
+  claim every nudge: Nudge {
+    if nudge.headset != 0 and @is_on(current.pair.nudged(nudge)) {
+      every spare in (old self).fallbacks() {
+        @accounts_for(Path { ..spare, pair: spare.pair.nudged(nudge) })
+      }
+    }
+  }
 
   chore = chore_for(@turn)
   @turn = (@turn + 1) % 16
@@ -540,6 +583,7 @@ fn Link.keep_up(edit self, current: Path) -> Outcome {
 
 fn Link.track(edit self, current: Path, nudge: Nudge) {
   proved require @path == current
+  claim @left == (old self).left_after_upkeep(@path?.pair)
   claim if (old self).trusts_fallbacks() { @trusts_fallbacks() }
 
   // The link moves just when the neighbor is stronger by more than the margin, and needn't wait.
@@ -578,6 +622,7 @@ fn Link.track(edit self, current: Path, nudge: Nudge) {
 
 fn Link.refresh(edit self, current: Path) {
   proved require @path == current
+  claim @left == (old self).left_after_upkeep(@path?.pair)
   claim if (old self).trusts_fallbacks() { @trusts_fallbacks() }
   claim @is_acknowledged == (old @is_acknowledged and @is_on(current.pair))
   claim @accounts_for_all_but_one((old self).fallbacks())
@@ -596,6 +641,7 @@ fn Link.refresh(edit self, current: Path) {
 
 fn Link.survey(edit self, current: Path) {
   proved require @path == current
+  claim @left == (old self).left_after_upkeep(@path?.pair)
   claim if (old self).trusts_fallbacks() { @trusts_fallbacks() }
   claim @is_acknowledged == (old @is_acknowledged and @is_on(current.pair))
   claim @accounts_for_all_but_one((old self).fallbacks())
@@ -652,6 +698,7 @@ fn Link.consider(edit self, current: Path, found: Path) {
 fn Link.switch(edit self, from: Path, to: Path) {
   proved require @path == from and to.pair.width == :narrow
   claim @has_fallbacks_apart()
+  claim every spare in (old self).fallbacks() { @accounts_for(spare) }
 
   if @is_acknowledged and to.pair != from.pair {
     @is_acknowledged = false
@@ -667,6 +714,7 @@ fn Link.switch(edit self, from: Path, to: Path) {
 
 fn Link.keep(edit self, current: Path, spare: Path) {
   proved require spare.pair.width == :narrow
+  claim every earlier in (old self).fallbacks() { makes_needless(@fallbacks(), earlier) }
   claim if (old self).trusts_fallbacks() { @trusts_fallbacks() }
 
   if spare.strength >= @options.usable

@@ -86,6 +86,8 @@ fn Search.narrow_down(
   reading: Strength?,
   failures: Failures,
 ) -> Path? {
+  proved require @stage == :narrowing(narrowing)
+
   if reading is some(strength) {
     @heard.push(Path { pair: narrowing.parent.quarter(narrowing.next), strength })
   }
