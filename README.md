@@ -99,8 +99,8 @@ It prints:
 
 ```csv
 session,trial,start_ms,length_ms,interruptions,longest_ms,total_ms,skipped_ms,verdict
-P07,warm-up,0.000,5000.000,4,2.800,3.500,0.000,exclude
-P07,maze 1,5000.000,5000.000,3,0.400,1.000,0.000,keep
+P07,warm-up,0.000,5000.000,4,2.800,3.600,0.000,exclude
+P07,maze 1,5000.000,5000.000,5,0.500,1.500,0.000,keep
 ```
 
 Times are exact, and `start_ms` counts from slot 0. `skipped_ms` is the time that your own program skipped, which is also part of `total_ms`. If the log doesn't cover all of a trial, its verdict is `unknown` and the four columns before that are empty. A name is quoted just when it has a comma, a double quote, a carriage return or a line feed.
@@ -213,9 +213,9 @@ A pair can answer probes and still carry nothing, as when interference hits only
 
 - A link that's up doesn't swap to a pair that failed within the last `retry_after` steps. Skipped slots don't count. After that wait it's like any other pair, so trying one that's still bad costs three frames each time, and a probe to get back.
 - If the link swaps away from a pair on which a frame was acknowledged, and goes down before another is, the pair that it left gets one probe before any search, however close the two are. It takes its turn among the fallbacks by its remembered strength, and the slot is logged as `fallback`, though `link.fallbacks()` needn't list it.
-- A failed pair is a *suspect* until it carries a frame, or until its wait is over and another pair has carried one. A link that's down tries every other usable pair that a full search finds before any suspect. If they all fail, it keeps trying them in turn, at 31 slots each.
+- A failed pair is a *suspect* until it carries a frame, or until its wait is over and another pair has carried one. A link that's down tries every other usable pair that a full search finds before any suspect. If they all fail, it keeps trying them in turn, at 31 slots each, or up to 47 if it has to look past their glare.
 
-The link remembers only the latest 16 failed pairs. And it's the pair of beams that's remembered, so a wearer who moves may meet the same bad path sooner, on another pair. A good path that shares its wide pair with a failed one may stay hidden.
+The link remembers only the latest 16 failed pairs. And it's the pair of beams that's remembered, so a wearer who moves may meet the same bad path sooner, on another pair. A good path that shares its wide pair with a failed one may stay hidden. Right under the base, one jammed path is usable on so many pairs that retrying them can add up to a spoiled trial.
 
 ## What's proved
 These hold for any options and whatever the radio answers, provided that it returns and doesn't call the Radio port itself.
@@ -263,7 +263,7 @@ These hold for any options and whatever the radio answers, provided that it retu
 - That at most 620 of 1,200 five-second trials are spoiled on 50 simulated walks, at a tolerance of 20 slots at a time and 100 in all.
 - That bad paths are tried in turn, that the link gets to one that works or heals among up to 16, and that it goes back to a stronger one after the wait. With the direct path jammed in the simulated lab, it settles on a reflection.
 - That tracking keeps up with a turning head, and that reflections are found, followed from beam to beam, and worth having. The proofs cover the decision to keep a path, but not that every path which is measured gets that far.
-- That the link is never down for more than 21 ms while some pair is clearly usable, on simulated walks in five rooms.
+- That the link is never down for more than 21 ms while some pair is clearly usable, on four simulated walks in each of five rooms. A rare walk can take longer.
 - That all probing together, with the link up or down, stays near 5% in the three of those rooms that reflect well. In a long corridor or a padded room there's often no path at all, and every slot is then a probe. In the corridor, that came to about a fifth of the airtime.
 - That an idle link treats its beams just as a busy one does, and that a healthy, busy link's log stays small, after a change of period too.
 - That the table has a row for each trial, in order, with its columns, times and quoting as described.
