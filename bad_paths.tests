@@ -192,6 +192,26 @@ test "a new path in a failed pair's wide pair gets its turn before any failed pa
   expect link.path == beside_b
 }
 
+test "a path that appears after the search's round has ended may wait behind a suspect" {
+  var link = Link(), radio = IdealRadio { paths: [a, b], bad: [a, b] }
+  _ = run(edit link, edit radio, 412)
+  radio.paths.push(path_at(13, 22, 25))
+  _ = run(edit link, edit radio, 28)
+  expect link.path == a
+}
+
+test "the link stays on a path that loses most frames, but never `miss_limit` in a row" {
+  var link = Link(), radio = IdealRadio { paths: [a, b] }, sent = 0
+  for _ in 0..100_000 {
+    radio.bad = if sent % 3 == 2 { [] } else { [a] }
+    if run(edit link, edit radio, 1)[0] is :carried | :lost { sent += 1 }
+  }
+
+  expect link.path == a and link.fallbacks() == [b]
+  expect [Outcome.search, :upkeep, :carried, :lost].map(outcome => link.log.count(outcome))
+    == [28, 4998, 31_658, 63_316]
+}
+
 test "wherever a bad path is, it's tried again after the caller's wait, and never before" (
   wait: Wait,
 ) {

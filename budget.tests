@@ -150,3 +150,37 @@ test "pieces from before, across and after a change read back as one session" {
   expect exclusions.csv(reading, Tolerance { longest: 0, total: 0 }).lines()[1..]
     == ["P07,walk,5.000,15.000,0,0.000,0.000,0.000,keep"]
 }
+
+// Returns a link with a period of 10, whose log has the slots 100 up to 200.
+fn late_starter() -> Link {
+  var (link, radio) = after(0, Options { probe_period: 10 })
+  link.skip(100)
+  _ = link.take_log()
+  _ = run(edit link, edit radio, 100)
+  link
+}
+
+test "logs join by their slot numbers, even from links with different periods" {
+  var log = copy after(100).0.log
+  log.join(late_starter().log)
+  expect (log.start, log.end) == (0, 200)
+  expect (log.count(:search), log.count(:upkeep), log.count(:carried)) == (56, 10, 134)
+}
+
+test "a piece with an empty log follows itself, and its trials of no slots are judged by place" {
+  var link = late_starter()
+  first = records.save("P07", 100, link.take_log(), [])
+  instants = [99, 100, 200, 201].map(slot => trial_at("at {slot}", slot, slot))
+  empty = records.save("P07", 100, link.take_log(), instants)
+
+  reading = records.read(first + empty + empty)
+  expect reading.ending == :reached_end
+  rows = [
+    "P07,at 99,9.900,0.000,,,,,unknown",
+    "P07,at 100,10.000,0.000,0,0.000,0.000,0.000,keep",
+    "P07,at 200,20.000,0.000,0,0.000,0.000,0.000,keep",
+    "P07,at 201,20.100,0.000,,,,,unknown",
+  ]
+
+  expect exclusions.csv(reading, Tolerance { longest: 0, total: 0 }).lines()[1..] == rows[..] + rows
+}

@@ -1,5 +1,5 @@
 // Checks that the link goes back to a working path that it left for one that carries nothing.
-import ./beamlink { Link, Path, Outcome }
+import ./beamlink { Link, Options, Path }
 import ./ideal { IdealRadio, path_at, run, times }
 import ./jammed { jammed_link }
 import ./simulation { Point, Pose, Room }
@@ -39,6 +39,14 @@ test "retrying a jammed direct path spoils no trial, though a reflection arrives
 const working = path_at(3, 5, 20)
 const bad_neighbor = path_at(4, 5, 30)
 
+// Adds a bad path, and runs the link until it has swapped to it without going down.
+fn swap_to_bad(bad: Path, edit link: Link, edit radio: IdealRadio) {
+  radio.add_bad(bad)
+  before = link.path
+  while link.path == before { _ = run(edit link, edit radio, 1) }
+  expect link.path == bad
+}
+
 // Returns a link that has just swapped from the working path to its bad neighbor.
 fn just_swapped(walls: [Path] = []) -> (Link, IdealRadio) {
   var link = Link(), radio = IdealRadio { paths: [working] }
@@ -47,9 +55,7 @@ fn just_swapped(walls: [Path] = []) -> (Link, IdealRadio) {
   _ = run(edit link, edit radio, 6000)
   expect link.fallbacks() == walls
 
-  radio.add_bad(bad_neighbor)
-  while link.path == working { _ = run(edit link, edit radio, 1) }
-  expect link.path == bad_neighbor
+  swap_to_bad(bad_neighbor, edit link, edit radio)
   radio.probed.clear()
   (link, radio)
 }
@@ -79,4 +85,25 @@ test "the path that was left is forgotten once the new one has acknowledged a fr
   _ = run(edit link, edit radio, 1, each("frame", ""))
   radio.bad = [bad_neighbor]
   expect run(edit link, edit radio, 4) == times(3, :lost) + [:search]
+}
+
+test "a previous path that's also a fallback gets just one probe" {
+  var link = Link(), radio = IdealRadio { paths: [working] }
+  _ = run(edit link, edit radio, 20_000)
+  swap_to_bad(path_at(20, 20, 30), edit link, edit radio)
+  expect link.fallbacks() == [working]
+
+  radio.paths.retain(path => path != working)
+  expect run(edit link, edit radio, 5) == times(3, :lost) + [:fallback, :search]
+}
+
+test "swapping back to the previous path counts as its try" {
+  var link = Link(Options { miss_limit: 1000 }), radio = IdealRadio { paths: [working] }
+  _ = run(edit link, edit radio, 100)
+  swap_to_bad(path_at(3, 6, 30), edit link, edit radio)
+  swap_to_bad(Path { ..working, strength: 40 }, edit link, edit radio)
+
+  while link.is_up() { _ = run(edit link, edit radio, 1) }
+  expect link.log.count(:lost) == 1000
+  expect run(edit link, edit radio, 1) == [:search]
 }

@@ -1,4 +1,6 @@
 import codec
+import ./exclusions
+import ./records
 import ./sample_logs { Entry, log_and_list }
 import ./sample_session { first_log, trial_at }
 import ./slot_log { Gap, Parts }
@@ -34,7 +36,7 @@ test "a trial can't start below slot 0, or end before it starts" {
   expect encode("P07", 100, first_log(), trials) fails :bad_trial(Trial { name: "bad", .. })
 }
 
-test "a forged piece is unreadable if it holds what saving never writes" {
+test "a forged piece is unreadable if a trial or its log breaks a rule" {
   log = Parts { start: 0, end: 1 << 62, gaps: [], upkeep_period: 20 }
   trial = SavedTrial { session: "P07", name: "maze", start: 0, end: 5 }
   good = Contents { session: "P07", slot_micros: 100, log, trials: [trial] }
@@ -48,6 +50,48 @@ test "a forged piece is unreadable if it holds what saving never writes" {
     Contents { ..good, log: Parts { ..log, gaps: [endless_upkeep] } },
   )
   expect decode(envelope.wrap(bytes.encode(bad))) is none
+}
+
+// These have the fields of a piece's contents without their ranges, as a forger's would.
+data LooseContents is Bytes {
+  session: Text,
+  slot_micros: Int,
+  log: LooseLog,
+  trials: List<SavedTrial>,
+}
+
+data LooseLog { start: Int, end: Int, gaps: List<LooseGap>, upkeep_period: Int }
+data LooseGap { first: Int, last: Int, stride: Int, outcome: slot_log.Outcome }
+
+test "a forged piece is unreadable if a number is out of its range" {
+  gap = LooseGap { first: 10, last: 30, stride: 20, outcome: :upkeep }
+  log = LooseLog { start: 0, end: 100, gaps: [gap], upkeep_period: 20 }
+  good = LooseContents { session: "F", slot_micros: 100, log, trials: [] }
+  expect decode(envelope.wrap(bytes.encode(good))) is not none
+
+  bad = each(
+    LooseContents { ..good, slot_micros: 0 },
+    LooseContents { ..good, slot_micros: 1_000_001 },
+    LooseContents { ..good, log: LooseLog { ..log, upkeep_period: 1 } },
+    LooseContents { ..good, log: LooseLog { ..log, gaps: [LooseGap { ..gap, first: 50 }] } },
+    LooseContents { ..good, log: LooseLog { ..log, gaps: [LooseGap { ..gap, last: 31 }] } },
+    LooseContents { ..good, log: LooseLog { ..log, gaps: [LooseGap { ..gap, stride: 0 }] } },
+  )
+  expect decode(envelope.wrap(bytes.encode(bad))) is none
+}
+
+test "a forged piece is read if it only has two gaps where saving would write one" {
+  gaps = [1, 2].map(slot => Gap { first: slot, last: slot, stride: 1, outcome: :lost })
+  reading = records.read(envelope.wrap(bytes.encode(Contents {
+    session: "F",
+    slot_micros: 100,
+    log: Parts { start: 0, end: 100, gaps, upkeep_period: 20 },
+    trials: [SavedTrial { session: "F", name: "t", start: 0, end: 100 }],
+  })))
+
+  expect reading.ending == :reached_end
+  expect exclusions.csv(reading, trials.Tolerance { longest: 20, total: 100 }).lines()[1..]
+    == ["F,t,0.000,10.000,1,0.200,0.200,0.000,keep"]
 }
 
 // Records outlive the program that wrote them, so these bytes have to go on being read.
