@@ -82,7 +82,10 @@ pub type Link {
   pub readonly log: SlotLog,
   pub readonly misses: Int,     // How many frames in a row have been lost.
   pub readonly sends_due: Int,  // How many more frames have to be sent before the next probe.
-  sends_over: Int,              // How many were sent beyond those, if the period was shortened.
+
+  // While the link is up, this many frames have been sent since the last probe, even lost ones.
+  internal readonly sends_since_probe: Int,
+
   turn: Turn,
   search: Search,
   candidate: Pair?,  // A find of the search that has to be measured again before it's swapped in.
@@ -92,9 +95,10 @@ pub type Link {
   is_acknowledged: Bool,   // Whether a frame has got through since the link moved to this pair.
   has_searched_all: Bool,  // Whether a search has run its whole round since a frame got through.
 }
-  claim 0 <= @sends_due < @options.probe_period
-  claim 0 <= @sends_over <= Int.max_value() - @options.probe_period
-  claim @sends_due == 0 or @sends_over == 0
+  // A period is one probe and `probe_period - 1` frames. `sends_due` is what remains of those.
+  claim @sends_since_probe >= 0
+    and @sends_due == max(@options.probe_period - 1 - @sends_since_probe, 0)
+
   claim 0 <= @misses < @options.miss_limit
   claim @failures.retry_after == @options.retry_after
   claim if @is_acknowledged {
@@ -129,7 +133,7 @@ pub type Link {
 
   // Only a step can use the radio, or count as a frame toward the next probe.
   claim every pub method except [step] {
-    @sends_since_probe() == (old self).sends_since_probe()
+    @sends_since_probe == old @sends_since_probe
       and Radio.probe never called
       and Radio.send never called
   }
@@ -152,7 +156,7 @@ pub fn Link.new(options: Options = Options {}) -> Link {
     log: slot_log.starting_at(0, options.probe_period),
     misses: 0,
     sends_due: 0,
-    sends_over: 0,
+    sends_since_probe: options.probe_period - 1,  // The first probe has nothing to wait for.
     turn: 0,
     search: Search(options.usable),
     candidate: none,
@@ -165,11 +169,6 @@ pub fn Link.new(options: Options = Options {}) -> Link {
 }
 
 pub fn Link.is_up(self) -> Bool { @path is not none }
-
-// While the link is up, this is the number of frames sent since the last probe, even lost ones.
-internal fn Link.sends_since_probe(self) -> Int {
-  @options.probe_period - 1 - @sends_due + @sends_over
-}
 
 spec fn Link.is_on(self, pair: Pair) -> Bool { @path is some(path) and path.pair == pair }
 
@@ -250,12 +249,11 @@ pub fn Link.step(edit self, frame: [u8]) -> Outcome uses Radio {
   claim (Radio.send called) == (old @is_up() and old @sends_due > 0)
   claim (result == :upkeep) == (old @is_up() and Radio.probe called)
   claim @sends_due == if Radio.send called { old @sends_due - 1 } else { @options.probe_period - 1 }
-  claim @sends_since_probe()
-    == if Radio.send called { (old self).sends_since_probe() + 1 } else { 0 }
+  claim @sends_since_probe == if Radio.send called { old @sends_since_probe + 1 } else { 0 }
 
   // The same without the calls, which is the form that the proof about whole runs needs.
   claim (result == :upkeep)
-    == (old @is_up() and (old self).sends_since_probe() >= @options.probe_period - 1)
+    == (old @is_up() and old @sends_since_probe >= @options.probe_period - 1)
 
   // It can't get around the budget by calling itself down. Only a run of lost frames does that.
   claim (result == :lost) == (Radio.send returned none)
@@ -436,18 +434,11 @@ pub fn Link.set_probe_period(edit self, period: Period) {
   claim if period == old @options.probe_period { identical(self, old self) }
 
   // It never takes the link down, forgets a path or a failure, restarts a search or takes a slot.
-  claim identical(self, Link {
-    ..old self,
-    options: @options,
-    sends_due: @sends_due,
-    sends_over: @sends_over,
-  })
+  claim identical(self, Link { ..old self, options: @options, sends_due: @sends_due })
 
   // Even a shorter period waits for its frames, or going back and forth could probe in every slot.
-  due = period - 1 - @sends_since_probe()
   @options.probe_period = period
-  @sends_due = max(due, 0)
-  @sends_over = max(-due, 0)
+  @sends_due = max(period - 1 - @sends_since_probe, 0)
 }
 
 fn Link.send(edit self, pair: Pair, frame: [u8]) -> Outcome {
@@ -456,6 +447,7 @@ fn Link.send(edit self, pair: Pair, frame: [u8]) -> Outcome {
     @trusts_fallbacks()
   }
 
+  @sends_since_probe += 1
   @sends_due -= 1
   if Radio.send(pair, frame) is some(strength) {
     @path = Path { pair, strength }
@@ -556,7 +548,7 @@ fn Link.keep_up(edit self, current: Path) -> Outcome {
   claim @is_acknowledged == (old @is_acknowledged and @is_on(current.pair))
   claim @left == (old self).left_after_upkeep(@path?.pair)
   claim Radio.probe.calls.size == 1 and Radio.send never called
-  claim @sends_due == @options.probe_period - 1 and @sends_over == 0
+  claim @sends_since_probe == 0
   claim if @path is some(to) and to != current {
     (old self).prefers(to, current)
       and every Radio.probe(pair) returned reading { pair == to.pair and reading == to.strength }
@@ -747,7 +739,7 @@ fn Link.advance_search(edit self) -> Path? {
 // Every probe restarts the wait, even while the link is down. So a link that keeps dropping and
 // coming back doesn't get extra probes.
 fn Link.probe(edit self, pair: Pair) -> Strength? {
+  @sends_since_probe = 0
   @sends_due = @options.probe_period - 1
-  @sends_over = 0
   Radio.probe(pair)
 }

@@ -19,7 +19,7 @@ pub fn count_upkeep(edit link: Link, actions: [Action], shortest: Period) -> Int
     invariant link.options.probe_period >= shortest
     invariant probes * shortest
       <= actions[..at].count(each => each is :step(_))
-        + max(shortest - 1 - link.sends_since_probe(), 0)
+        + max(shortest - 1 - link.sends_since_probe, 0)
 
     match action {
       :step(frame) => if link.step(frame) == :upkeep { probes += 1 }

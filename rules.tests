@@ -215,7 +215,7 @@ test "however the period changes, a probe comes just when the one that's set all
   moves: List<Move>,
 ) {
   var link = Link(Options { miss_limit: limit }), radio = ErraticRadio { rng: random.new(seed) }
-  var period = 20, sent = 0
+  var period = 20, sent = 19  // A new link has a probe due.
   for _ in 0..30 {
     for move in moves {
       match move {
@@ -234,6 +234,8 @@ test "however the period changes, a probe comes just when the one that's set all
         :skip(count) => link.skip(count)
         :take_log => _ = link.take_log()
       }
+
+      expect link.sends_due == max(period - 1 - sent, 0)
     }
   }
 }
