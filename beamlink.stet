@@ -10,7 +10,8 @@ must only panic explicitly
 
 import ./beams
 import ./failures { Failures }
-import ./fallbacks { Fallbacks, makes_needless }
+import ./fallbacks { makes_needless }
+import ./reserves { Reserves }
 import ./search { Search }
 import ./slot_log
 
@@ -89,8 +90,7 @@ pub type Link {
   turn: Turn,
   search: Search,
   candidate: Pair?,  // A find of the search that has to be measured again before it's swapped in.
-  spares: Fallbacks,
-  left: Path?,  // The working path that it swapped away from, until that's tried or another works.
+  in_reserve: Reserves,
   failures: Failures,
   is_acknowledged: Bool,   // Whether a frame has got through since the link moved to this pair.
   has_searched_all: Bool,  // Whether a search has run its whole round since a frame got through.
@@ -104,7 +104,7 @@ pub type Link {
   claim if @is_acknowledged {
     @path is some(path)
       and not @failures.suspects(path.pair)
-      and @left is none
+      and @in_reserve.previous is none
       and not @has_searched_all
       and every failure in @failures.items { failure.step <= @failures.worked_at }
   }
@@ -112,13 +112,15 @@ pub type Link {
   // Frames only ever go out on narrow beams, and every fallback was usable when it was measured.
   claim if @path is some(path) { path.pair.width == :narrow }
   claim if @candidate is some(pair) { pair.width == :narrow }
-  claim @spares.center.width == :narrow
-  claim every spare in @spares.paths() {
+  claim @in_reserve.fallbacks.center.width == :narrow
+  claim every spare in @in_reserve.fallbacks.paths() {
     spare.pair.width == :narrow and spare.strength >= @options.usable
   }
 
-  claim if @left is some(left) {
-    left.pair.width == :narrow and @path?.pair != left.pair and not @failures.suspects(left.pair)
+  claim if @in_reserve.previous is some(previous) {
+    previous.pair.width == :narrow
+      and @path?.pair != previous.pair
+      and not @failures.suspects(previous.pair)
   }
 
   // This isn't a claim on the type, since it's false for a moment while the link follows a turn.
@@ -160,8 +162,7 @@ pub fn Link.new(options: Options = Options {}) -> Link {
     turn: 0,
     search: Search(options.usable),
     candidate: none,
-    spares: Fallbacks(),
-    left: none,
+    in_reserve: Reserves(),
     failures: Failures(options.retry_after),
     is_acknowledged: false,
     has_searched_all: false,
@@ -178,26 +179,15 @@ pub fn Link.fallbacks(self) -> [Path] {
     every i in 0..j { result[i].strength >= result[j].strength }
   }
 
-  @spares.paths()
+  @in_reserve.fallbacks.paths()
 }
 
-// What a link that's down probes before any search, in order. That's the fallbacks, and the path
-// that it left, unless that's one of them already.
-internal spec fn Link.reserves(self) -> [Path] {
-  claim every spare in @fallbacks() { result.has(spare) }
-  claim if @left is some(left) { result.any(reserve => reserve.pair == left.pair) }
-  claim every at in 1..result.size { result[at - 1].strength >= result[at].strength }
-
-  spares = @fallbacks()
-  left = @left else return spares
-  if spares.any(spare => spare.pair == left.pair) { return spares }
-  at = spares.find_where(spare => spare.strength <= left.strength) else spares.size
-  spares[..at] + [left] + spares[at..]
-}
+// What a link that's down probes before any search, in order.
+internal spec fn Link.reserves(self) -> [Path] { @in_reserve.in_order() }
 
 // The path that's owed a try, after a routine probe that leaves the link on this pair.
-spec fn Link.left_after_upkeep(self, pair: Pair?) -> Path? {
-  owed = if @is_acknowledged { @path } else { @left }
+spec fn Link.previous_after_upkeep(self, pair: Pair?) -> Path? {
+  owed = if @is_acknowledged { @path } else { @in_reserve.previous }
   if owed?.pair == pair { none } else { owed }
 }
 
@@ -336,23 +326,24 @@ pub fn Link.step(edit self, frame: [u8]) -> Outcome uses Radio {
   // A working path that it swaps away from is remembered, however close the new one is, until a
   // frame gets through or the link has tried it again.
   claim if old @is_acknowledged and old @path is some(from) and @path is some(to) {
-    to.pair == from.pair or @left == from
+    to.pair == from.pair or @in_reserve.previous == from
   }
 
-  claim if @left != old @left and @left is some(left) {
-    result == :upkeep and old @is_acknowledged and old @path == left
+  claim if @in_reserve.previous != old @in_reserve.previous
+      and @in_reserve.previous is some(previous) {
+    result == :upkeep and old @is_acknowledged and old @path == previous
   }
 
-  claim if old @left is some(left) {
-    (@left is none)
+  claim if old @in_reserve.previous is some(previous) {
+    (@in_reserve.previous is none)
       == (Radio.send returned some(_)
-        or @is_on(left.pair)
-        or (result == :fallback and Radio.probe(left.pair) called))
+        or @is_on(previous.pair)
+        or (result == :fallback and Radio.probe(previous.pair) called))
   }
 
   // It never searches while there's a fallback, or a path that it left, still to be tried.
   claim (result == :search)
-    == (not old @is_up() and (old self).fallbacks().is_empty() and old @left is none)
+    == (not old @is_up() and (old self).fallbacks().is_empty() and old @in_reserve.previous is none)
 
   // A blockage loses no fallback. They're then tried from the front, with the path that was left.
   claim if Radio.send called { @fallbacks() == (old self).fallbacks() }
@@ -455,7 +446,7 @@ fn Link.send(edit self, pair: Pair, frame: [u8]) -> Outcome {
     if not @is_acknowledged {
       @is_acknowledged = true
       @has_searched_all = false
-      @left = none
+      @in_reserve.note_acknowledgment()
       @failures.acknowledge(pair)
     }
 
@@ -490,8 +481,8 @@ fn Link.recover(edit self) -> Outcome {
 
   claim if (old self).trusts_fallbacks() { @trusts_fallbacks() }
 
-  if @take_reserve() is some(spare) {
-    if @probe(spare.pair) is some(strength) { @connect(Path { pair: spare.pair, strength }) }
+  if @in_reserve.take_next() is some(reserve) {
+    if @probe(reserve.pair) is some(strength) { @connect(Path { pair: reserve.pair, strength }) }
     return :fallback
   }
 
@@ -505,28 +496,10 @@ fn Link.recover(edit self) -> Outcome {
   :search
 }
 
-fn Link.take_reserve(edit self) -> Path? {
-  claim result == (old self).reserves().first()
-  claim if result is not none { @reserves() == (old self).reserves()[1..] }
-  claim if result is some(taken) and (old self).fallbacks().first()?.pair == taken.pair {
-    @fallbacks() == (old self).fallbacks()[1..]
-      and every spare in @fallbacks() { not spare.pair.arrives_near(taken.pair) }
-  } else {
-    @fallbacks() == (old self).fallbacks()
-  }
-
-  if @left is some(left)
-      and @fallbacks().all(spare => spare.pair != left.pair and spare.strength <= left.strength) {
-    return @left.take()
-  }
-
-  spare = try @spares.take_strongest()
-  if @left?.pair == spare.pair { @left = none }
-  spare
-}
-
 fn Link.connect(edit self, path: Path) {
-  proved require not @is_up() and path.pair.width == :narrow and @left?.pair != path.pair
+  proved require not @is_up()
+    and path.pair.width == :narrow
+    and @in_reserve.previous?.pair != path.pair
   claim @path == if path.strength >= @options.usable { some(path) } else { old @path }
   claim every spare in (old self).fallbacks() { @accounts_for(spare) }
   claim if every spare in (old self).fallbacks() { not spare.pair.arrives_near(path.pair) } {
@@ -535,7 +508,7 @@ fn Link.connect(edit self, path: Path) {
 
   if path.strength < @options.usable { return }
   @path = path
-  @spares.forget_near(path.pair)
+  @in_reserve.fallbacks.forget_near(path.pair)
 }
 
 // Spends a slot of the budget.
@@ -546,7 +519,7 @@ fn Link.keep_up(edit self, current: Path) -> Outcome {
   claim if (old self).has_fallbacks_apart() { @has_fallbacks_apart() }
   claim if (old self).trusts_fallbacks() { @trusts_fallbacks() }
   claim @is_acknowledged == (old @is_acknowledged and @is_on(current.pair))
-  claim @left == (old self).left_after_upkeep(@path?.pair)
+  claim @in_reserve.previous == (old self).previous_after_upkeep(@path?.pair)
   claim Radio.probe.calls.size == 1 and Radio.send never called
   claim @sends_since_probe == 0
   claim if @path is some(to) and to != current {
@@ -575,7 +548,7 @@ fn Link.keep_up(edit self, current: Path) -> Outcome {
 
 fn Link.track(edit self, current: Path, nudge: Nudge) {
   proved require @path == current
-  claim @left == (old self).left_after_upkeep(@path?.pair)
+  claim @in_reserve.previous == (old self).previous_after_upkeep(@path?.pair)
   claim if (old self).trusts_fallbacks() { @trusts_fallbacks() }
 
   // The link moves just when the neighbor is stronger by more than the margin, and needn't wait.
@@ -605,8 +578,8 @@ fn Link.track(edit self, current: Path, nudge: Nudge) {
 
   // A move at the headset is mostly a turn of the head, which moves every path alike.
   if nudge.headset != 0 {
-    @spares.nudge_all(nudge)
-    @spares.forget_suspects(@failures)
+    @in_reserve.fallbacks.nudge_all(nudge)
+    @in_reserve.fallbacks.forget_suspects(@failures)
   }
 
   @switch(current, neighbor)
@@ -614,7 +587,7 @@ fn Link.track(edit self, current: Path, nudge: Nudge) {
 
 fn Link.refresh(edit self, current: Path) {
   proved require @path == current
-  claim @left == (old self).left_after_upkeep(@path?.pair)
+  claim @in_reserve.previous == (old self).previous_after_upkeep(@path?.pair)
   claim if (old self).trusts_fallbacks() { @trusts_fallbacks() }
   claim @is_acknowledged == (old @is_acknowledged and @is_on(current.pair))
   claim @accounts_for_all_but_one((old self).fallbacks())
@@ -624,7 +597,7 @@ fn Link.refresh(edit self, current: Path) {
     Radio.probe(spare.pair) called or @accounts_for(spare)
   }
 
-  if @spares.next_to_check() is some(pair) and not pair.is_neighbor_of(current.pair) {
+  if @in_reserve.fallbacks.next_to_check() is some(pair) and not pair.is_neighbor_of(current.pair) {
     @measure(current, pair)
   } else {
     @survey(current)
@@ -633,7 +606,7 @@ fn Link.refresh(edit self, current: Path) {
 
 fn Link.survey(edit self, current: Path) {
   proved require @path == current
-  claim @left == (old self).left_after_upkeep(@path?.pair)
+  claim @in_reserve.previous == (old self).previous_after_upkeep(@path?.pair)
   claim if (old self).trusts_fallbacks() { @trusts_fallbacks() }
   claim @is_acknowledged == (old @is_acknowledged and @is_on(current.pair))
   claim @accounts_for_all_but_one((old self).fallbacks())
@@ -665,7 +638,7 @@ fn Link.measure(edit self, current: Path, pair: Pair) {
   if @probe(pair) is some(strength) {
     @consider(current, Path { pair, strength })
   } else {
-    @spares.forget(pair)
+    @in_reserve.fallbacks.forget(pair)
   }
 }
 
@@ -683,7 +656,7 @@ fn Link.consider(edit self, current: Path, found: Path) {
   claim @accounts_for(if is_better { current } else { found })
   claim every spare in (old self).fallbacks() { spare.pair == found.pair or @accounts_for(spare) }
 
-  @spares.forget(found.pair)
+  @in_reserve.fallbacks.forget(found.pair)
   if @prefers(found, current) { @switch(current, found) } else { @keep(current, found) }
 }
 
@@ -692,15 +665,11 @@ fn Link.switch(edit self, from: Path, to: Path) {
   claim @has_fallbacks_apart()
   claim every spare in (old self).fallbacks() { @accounts_for(spare) }
 
-  if @is_acknowledged and to.pair != from.pair {
-    @is_acknowledged = false
-    @left = from
-  }
-
-  if @left?.pair == to.pair { @left = none }
+  @in_reserve.note_swap(from, to.pair, has_worked: @is_acknowledged)
+  if to.pair != from.pair { @is_acknowledged = false }
   @path = to
   @search.note_swap(to.pair)
-  @spares.forget_near(to.pair)
+  @in_reserve.fallbacks.forget_near(to.pair)
   @keep(to, from)
 }
 
@@ -712,7 +681,7 @@ fn Link.keep(edit self, current: Path, spare: Path) {
   if spare.strength >= @options.usable
       and not spare.pair.arrives_near(current.pair)
       and not @failures.suspects(spare.pair) {
-    @spares.remember(spare)
+    @in_reserve.fallbacks.remember(spare)
   }
 }
 

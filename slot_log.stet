@@ -6,7 +6,7 @@ pub type Outcome =
   | idle      // An empty frame was sent and acknowledged.
   | upkeep    // A probe out of the budget, while the link was up.
   | lost      // A frame was sent and not acknowledged.
-  | fallback  // A probe of a remembered fallback, while the link was down.
+  | fallback  // A probe of a fallback, or of the path that the link had left, while it was down.
   | search    // A probe of a full search, while the link was down.
   | skipped   // The caller didn't run the link.
 
