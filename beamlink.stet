@@ -113,8 +113,8 @@ pub type Link {
   claim if @path is some(path) { path.pair.width == :narrow }
   claim if @candidate is some(pair) { pair.width == :narrow }
   claim @in_reserve.fallbacks.center.width == :narrow
-  claim every spare in @in_reserve.fallbacks.paths() {
-    spare.pair.width == :narrow and spare.strength >= @options.usable
+  claim every fallback in @in_reserve.fallbacks.paths() {
+    fallback.pair.width == :narrow and fallback.strength >= @options.usable
   }
 
   claim if @in_reserve.previous is some(previous) {
@@ -194,14 +194,14 @@ spec fn Link.previous_after_upkeep(self, pair: Pair?) -> Path? {
 // Whether no fallback arrives beside the path in use, where the same arm would block it.
 pub spec fn Link.has_fallbacks_apart(self) -> Bool {
   if @path is some(path) {
-    every spare in @fallbacks() { not spare.pair.arrives_near(path.pair) }
+    every fallback in @fallbacks() { not fallback.pair.arrives_near(path.pair) }
   } else {
     true
   }
 }
 
 spec fn Link.trusts_fallbacks(self) -> Bool {
-  every spare in @fallbacks() { not @failures.suspects(spare.pair) }
+  every fallback in @fallbacks() { not @failures.suspects(fallback.pair) }
 }
 
 // Whether the link has done right by a path that it knows of and isn't using. It has to be a
@@ -316,8 +316,8 @@ pub fn Link.step(edit self, frame: [u8]) -> Outcome uses Radio {
   claim if old @path is some(from) and @path is some(to) {
     every nudge: Nudge {
       if nudge.headset != 0 and to.pair == from.pair.nudged(nudge) {
-        every spare in (old self).fallbacks() {
-          @accounts_for(Path { ..spare, pair: spare.pair.nudged(nudge) })
+        every fallback in (old self).fallbacks() {
+          @accounts_for(Path { ..fallback, pair: fallback.pair.nudged(nudge) })
         }
       }
     }
@@ -358,7 +358,7 @@ pub fn Link.step(edit self, frame: [u8]) -> Outcome uses Radio {
     if Radio.probe(strongest.pair) called {
       @fallbacks() == (old self).fallbacks()[1..]
     } else {
-      every spare in (old self).fallbacks() { @accounts_for(spare) }
+      every fallback in (old self).fallbacks() { @accounts_for(fallback) }
     }
   }
 
@@ -386,7 +386,7 @@ pub fn Link.step(edit self, frame: [u8]) -> Outcome uses Radio {
 
   @failures.begin_step()
   outcome = if @path is some(path) {
-    if @sends_due > 0 { @send(path.pair, frame) } else { @keep_up(path) }
+    if @sends_due > 0 { @send(path.pair, frame) } else { @run_upkeep(path) }
   } else {
     @recover()
   }
@@ -475,7 +475,7 @@ fn Link.recover(edit self) -> Outcome {
     if Radio.probe(strongest.pair) called {
       @fallbacks() == (old self).fallbacks()[1..]
     } else {
-      every spare in (old self).fallbacks() { @accounts_for(spare) }
+      every fallback in (old self).fallbacks() { @accounts_for(fallback) }
     }
   }
 
@@ -501,8 +501,8 @@ fn Link.connect(edit self, path: Path) {
     and path.pair.width == :narrow
     and @in_reserve.previous?.pair != path.pair
   claim @path == if path.strength >= @options.usable { some(path) } else { old @path }
-  claim every spare in (old self).fallbacks() { @accounts_for(spare) }
-  claim if every spare in (old self).fallbacks() { not spare.pair.arrives_near(path.pair) } {
+  claim every fallback in (old self).fallbacks() { @accounts_for(fallback) }
+  claim if every fallback in (old self).fallbacks() { not fallback.pair.arrives_near(path.pair) } {
     @fallbacks() == (old self).fallbacks()
   }
 
@@ -512,7 +512,7 @@ fn Link.connect(edit self, path: Path) {
 }
 
 // Spends a slot of the budget.
-fn Link.keep_up(edit self, current: Path) -> Outcome {
+fn Link.run_upkeep(edit self, current: Path) -> Outcome {
   proved require @path == current
   claim result == :upkeep and @is_up()
   claim if @path == current { @accounts_for_all_but_one((old self).fallbacks()) }
@@ -529,8 +529,8 @@ fn Link.keep_up(edit self, current: Path) -> Outcome {
 
   claim every nudge: Nudge {
     if nudge.headset != 0 and @is_on(current.pair.nudged(nudge)) {
-      every spare in (old self).fallbacks() {
-        @accounts_for(Path { ..spare, pair: spare.pair.nudged(nudge) })
+      every fallback in (old self).fallbacks() {
+        @accounts_for(Path { ..fallback, pair: fallback.pair.nudged(nudge) })
       }
     }
   }
@@ -565,9 +565,13 @@ fn Link.track(edit self, current: Path, nudge: Nudge) {
 
   // The fallbacks turn with the headset, and stay where they are after a move at the base.
   claim if @path != current {
-    every spare in (old self).fallbacks() {
+    every fallback in (old self).fallbacks() {
       @accounts_for(
-        if nudge.headset == 0 { spare } else { Path { ..spare, pair: spare.pair.nudged(nudge) } }
+        if nudge.headset == 0 {
+          fallback
+        } else {
+          Path { ..fallback, pair: fallback.pair.nudged(nudge) }
+        }
       )
     }
   }
@@ -593,8 +597,8 @@ fn Link.refresh(edit self, current: Path) {
   claim @accounts_for_all_but_one((old self).fallbacks())
 
   // A fallback is only given up on if it was the one that was probed.
-  claim every spare in (old self).fallbacks() {
-    Radio.probe(spare.pair) called or @accounts_for(spare)
+  claim every fallback in (old self).fallbacks() {
+    Radio.probe(fallback.pair) called or @accounts_for(fallback)
   }
 
   if @in_reserve.fallbacks.next_to_check() is some(pair) and not pair.is_neighbor_of(current.pair) {
@@ -610,8 +614,8 @@ fn Link.survey(edit self, current: Path) {
   claim if (old self).trusts_fallbacks() { @trusts_fallbacks() }
   claim @is_acknowledged == (old @is_acknowledged and @is_on(current.pair))
   claim @accounts_for_all_but_one((old self).fallbacks())
-  claim every spare in (old self).fallbacks() {
-    Radio.probe(spare.pair) called or @accounts_for(spare)
+  claim every fallback in (old self).fallbacks() {
+    Radio.probe(fallback.pair) called or @accounts_for(fallback)
   }
 
   if @candidate.take() is some(pair) and not pair.is_neighbor_of(current.pair) {
@@ -621,7 +625,7 @@ fn Link.survey(edit self, current: Path) {
   found = @advance_search() else return
 
   // The search may have heard it several probes ago, which is too long to give up any path on.
-  if @prefers(found, current) { @candidate = found.pair } else { @keep(current, found) }
+  if @prefers(found, current) { @candidate = found.pair } else { @offer_fallback(current, found) }
 }
 
 fn Link.measure(edit self, current: Path, pair: Pair) {
@@ -633,7 +637,9 @@ fn Link.measure(edit self, current: Path, pair: Pair) {
   claim @path is some(path) and (path == current or path.pair == pair)
   claim if (old self).trusts_fallbacks() { @trusts_fallbacks() }
   claim @is_acknowledged == (old @is_acknowledged and @is_on(current.pair))
-  claim every spare in (old self).fallbacks() { spare.pair == pair or @accounts_for(spare) }
+  claim every fallback in (old self).fallbacks() {
+    fallback.pair == pair or @accounts_for(fallback)
+  }
 
   if @probe(pair) is some(strength) {
     @consider(current, Path { pair, strength })
@@ -652,36 +658,39 @@ fn Link.consider(edit self, current: Path, found: Path) {
     and (old self).may_swap_to(found.pair)
   claim @path == if is_better { found } else { current }
 
-  // Whichever of the two isn't used is kept in reserve, and no other fallback is lost for nothing.
+  // Whichever of the two isn't used is offered as a fallback, and no other is lost for nothing.
   claim @accounts_for(if is_better { current } else { found })
-  claim every spare in (old self).fallbacks() { spare.pair == found.pair or @accounts_for(spare) }
+  claim every fallback in (old self).fallbacks() {
+    fallback.pair == found.pair or @accounts_for(fallback)
+  }
 
   @in_reserve.fallbacks.forget(found.pair)
-  if @prefers(found, current) { @switch(current, found) } else { @keep(current, found) }
+  if @prefers(found, current) { @switch(current, found) } else { @offer_fallback(current, found) }
 }
 
 fn Link.switch(edit self, from: Path, to: Path) {
   proved require @path == from and to.pair.width == :narrow
   claim @has_fallbacks_apart()
-  claim every spare in (old self).fallbacks() { @accounts_for(spare) }
+  claim every fallback in (old self).fallbacks() { @accounts_for(fallback) }
 
   @in_reserve.note_swap(from, to.pair, has_worked: @is_acknowledged)
   if to.pair != from.pair { @is_acknowledged = false }
   @path = to
   @search.note_swap(to.pair)
   @in_reserve.fallbacks.forget_near(to.pair)
-  @keep(to, from)
+  @offer_fallback(to, from)
 }
 
-fn Link.keep(edit self, current: Path, spare: Path) {
-  proved require spare.pair.width == :narrow
+// Keeps a path as a fallback, if it could stand in for the current one.
+fn Link.offer_fallback(edit self, current: Path, other: Path) {
+  proved require other.pair.width == :narrow
   claim every earlier in (old self).fallbacks() { makes_needless(@fallbacks(), earlier) }
   claim if (old self).trusts_fallbacks() { @trusts_fallbacks() }
 
-  if spare.strength >= @options.usable
-      and not spare.pair.arrives_near(current.pair)
-      and not @failures.suspects(spare.pair) {
-    @in_reserve.fallbacks.remember(spare)
+  if other.strength >= @options.usable
+      and not other.pair.arrives_near(current.pair)
+      and not @failures.suspects(other.pair) {
+    @in_reserve.fallbacks.remember(other)
   }
 }
 

@@ -264,11 +264,11 @@ test "whenever and however a reflection moves by one beam, it's followed without
   expect link.fallbacks() == walls
 
   // The pair that it has left is weaker now, or silent.
-  left = walls.remove(Int(which) % count).pair
-  walls.push(Path { pair: left.nudged(nudge), strength })
+  vacated = walls.remove(Int(which) % count).pair
+  walls.push(Path { pair: vacated.nudged(nudge), strength })
   radio = IdealRadio { paths: [direct] + walls, is_searchable: false }
   if fade is some(by) {
-    radio.paths.push(Path { pair: left, strength: strength - 1 - i8(by % 30) })
+    radio.paths.push(Path { pair: vacated, strength: strength - 1 - i8(by % 30) })
   }
 
   // A fallback's five checks take 400 slots, and it may have just had its turn.

@@ -40,9 +40,9 @@ pub fn Fallbacks.paths(self) -> [Path] {
 
 // Whether a fallback that's at least as strong as this path arrives from about the same direction,
 // which may be the path itself, or there's no room because all four are at least as strong.
-pub spec fn makes_needless(spares: [Path], path: Path) -> Bool {
-  spares.any(spare => spare.pair.arrives_near(path.pair) and spare.strength >= path.strength)
-    or (spares.size == 4 and spares.all(spare => spare.strength >= path.strength))
+pub spec fn makes_needless(paths: [Path], path: Path) -> Bool {
+  paths.any(kept => kept.pair.arrives_near(path.pair) and kept.strength >= path.strength)
+    or (paths.size == 4 and paths.all(kept => kept.strength >= path.strength))
 }
 
 // Keeps a path, unless the fallbacks make it needless.

@@ -60,7 +60,7 @@ fn just_swapped(walls: [Path] = []) -> (Link, IdealRadio) {
   (link, radio)
 }
 
-test "the path that was left gets one probe, in its turn among the fallbacks" {
+test "the previous path gets one probe, in its turn among the fallbacks" {
   (stronger, weaker) = (path_at(12, 20, 21), path_at(26, 12, each(15, 20)))
   var (link, radio) = just_swapped([stronger, weaker])
   radio.paths = [Path { ..working, strength: 7 }]
@@ -68,7 +68,7 @@ test "the path that was left gets one probe, in its turn among the fallbacks" {
   expect radio.probed[..3] == [stronger.pair, working.pair, weaker.pair]
 }
 
-test "the path that was left keeps its turn when a stronger fallback carries nothing either" {
+test "the previous path keeps its turn when a stronger fallback carries nothing either" {
   stronger = path_at(12, 20, 21)
   var (link, radio) = just_swapped([stronger])
   radio.add_bad(stronger)
@@ -79,7 +79,7 @@ test "the path that was left keeps its turn when a stronger fallback carries not
   expect link.path == working
 }
 
-test "the path that was left is forgotten once the new one has acknowledged a frame" {
+test "the previous path is forgotten once the new one has acknowledged a frame" {
   var (link, radio) = just_swapped()
   radio.bad = []
   _ = run(edit link, edit radio, 1, each("frame", ""))

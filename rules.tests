@@ -32,31 +32,31 @@ ErraticRadio is Radio {
 data Slot {
   was_up: Bool,
   fallbacks: List<Path>,
-  left: Path?,  // The working path that it swapped away from, if it still owes that a try.
+  previous: Path?,  // The working path that it swapped away from, if it still owes that a try.
   call: Call,
   outcome: Outcome,
 }
 
 fn watch(options: Options, seed: Int) -> (Link, List<Slot>) {
   var link = Link(options), radio = ErraticRadio { rng: random.new(seed) }, slots = List<Slot>()
-  var left: Path? = none, is_working = false
+  var previous: Path? = none, is_working = false
   for at in 0..3000 {
     (before, fallbacks) = (link.path, copy link.fallbacks())
     outcome = with Radio = edit radio { link.step("frame") }
     expect radio.calls.size == at + 1
     call = radio.calls[at]
-    slots.push(Slot { was_up: before is not none, fallbacks, left, call, outcome })
+    slots.push(Slot { was_up: before is not none, fallbacks, previous, call, outcome })
 
-    if call is :send(_, true) { (left, is_working) = (none, true) }
+    if call is :send(_, true) { (previous, is_working) = (none, true) }
     if link.path?.pair != before?.pair {
-      if is_working and link.is_up() { left = before }
+      if is_working and link.is_up() { previous = before }
       is_working = false
     }
 
     // It has had its try once the link has probed it while down, or has swapped back to it.
-    if left is some(path)
+    if previous is some(path)
         and ((before is none and call == :probe(path.pair)) or link.path?.pair == path.pair) {
-      left = none
+      previous = none
     }
   }
 
@@ -88,10 +88,10 @@ test "each outage tries the fallbacks by strength, and only then searches" (
     if slots[at].was_up or not slots[at - 1].was_up { continue }
     expect slots[at - limit * 2 + 1..at].count(slot => slot.outcome == :lost) >= limit
 
-    // The path that the link left takes its turn among them, and goes first in a tie.
+    // The previous path takes its turn among them, and goes first in a tie.
     var ranked = copy slots[at - 1].fallbacks
-    if slots[at].left is some(left) and not ranked.any(path => path.pair == left.pair) {
-      ranked.insert(0, left)
+    if slots[at].previous is some(previous) and not ranked.any(path => path.pair == previous.pair) {
+      ranked.insert(0, previous)
     }
 
     ranked.sort_by(path => -Int(path.strength))
@@ -111,7 +111,7 @@ test "a link that has left a working path never searches without trying it" (
 ) {
   (_, slots) = watch(Options { probe_period: period, miss_limit: limit }, seed)
   for slot in slots {
-    if slot.outcome == :search { expect slot.left is none }
+    if slot.outcome == :search { expect slot.previous is none }
   }
 }
 
@@ -131,11 +131,11 @@ test "a link that's up never swaps to one of the latest 16 failed pairs during i
     after = link.path?.pair
     if after == before { continue }
 
-    if before is some(left) {
+    if before is some(from) {
       if after is some(taken) {
         expect failed.last_items(16).all(((pair, step)) => pair != taken or at - step > wait)
       } else if not is_acknowledged {
-        failed = failed.filter(((pair, _)) => pair != left) + [(left, at)]
+        failed = failed.filter(((pair, _)) => pair != from) + [(from, at)]
       }
     }
 

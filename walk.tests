@@ -60,7 +60,7 @@ test "on a walk, the link usually has a fallback, and its fallbacks really work"
       for _ in 0..10 { _ = link.step("frame") }
     }
 
-    good = link.fallbacks().count(spare => radio.level(spare.pair) >= 8.0)
+    good = link.fallbacks().count(fallback => radio.level(fallback.pair) >= 8.0)
     covered += Int(good > 0)
     working += good
     remembered += link.fallbacks().size
