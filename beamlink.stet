@@ -2,6 +2,9 @@
 //
 // Time is divided into slots. Call `Link.step` once in each, with the frame that you'd like to
 // send. The link either sends it or probes a pair of beams, and logs any slot that carried no data.
+//
+// This file has the link's state, its public calls and their rules. What it probes while it's up is
+// in upkeep.stet, and what it probes while it's down is in recovery.stet.
 
 pub module
 
@@ -14,6 +17,8 @@ import ./fallbacks { makes_needless }
 import ./reserves { Reserves }
 import ./search { Search }
 import ./slot_log
+
+part recovery, upkeep
 
 pub type Direction = beams.Direction
 pub type Nudge = beams.Nudge
@@ -57,24 +62,6 @@ pub data Options {
   // A pair has failed if the link moved to it, and went down with no frame acknowledged there. For
   // this many steps after that, a link that's up doesn't swap to it. With 0, there's no wait.
   retry_after: StepCount = 10_000,
-}
-
-type Chore =
-  | track(Nudge)  // Try a neighbor of the pair that's in use.
-  | refresh       // Measure a fallback, or one of its neighbors.
-  | survey        // Go on with the search, to find reflections.
-
-type Turn = u8 where it < 16
-
-// What the budget's probes are spent on, in turn. A head turns much faster than its wearer walks
-// around the base, so the headset's neighbors are tried more often.
-table chore_for(turn: Turn) -> Chore {
-  0 or 8            => :track(:headset_left)
-  4 or 12           => :track(:headset_right)
-  2                 => :track(:base_left)
-  10                => :track(:base_right)
-  1 or 5 or 9 or 13 => :refresh
-  else              => :survey
 }
 
 pub type Link {
@@ -184,12 +171,6 @@ pub fn Link.fallbacks(self) -> [Path] {
 
 // What a link that's down probes before any search, in order.
 internal spec fn Link.reserves(self) -> [Path] { @in_reserve.in_order() }
-
-// The path that's owed a try, after a routine probe that leaves the link on this pair.
-spec fn Link.previous_after_upkeep(self, pair: Pair?) -> Path? {
-  owed = if @is_acknowledged { @path } else { @in_reserve.previous }
-  if owed?.pair == pair { none } else { owed }
-}
 
 // Whether no fallback arrives beside the path in use, where the same arm would block it.
 pub spec fn Link.has_fallbacks_apart(self) -> Bool {
@@ -453,260 +434,8 @@ fn Link.send(edit self, pair: Pair, frame: [u8]) -> Outcome {
     return if frame.is_empty() { :idle } else { :carried }
   }
 
-  @misses += 1
-  if @misses >= @options.miss_limit {
-    if not @is_acknowledged { @failures.record(pair) }
-    @is_acknowledged = false
-    @path = none
-    @misses = 0
-
-    // What the search had heard is from before the blockage.
-    @search = Search(@options.usable)
-    @candidate = none
-  }
-
+  if @misses + 1 < @options.miss_limit { @misses += 1 } else { @go_down(pair) }
   :lost
-}
-
-// Spends a slot on getting the link up again. Each reserve gets one try, and then is forgotten.
-fn Link.recover(edit self) -> Outcome {
-  proved require not @is_up()
-  claim if (old self).fallbacks().first() is some(strongest) {
-    if Radio.probe(strongest.pair) called {
-      @fallbacks() == (old self).fallbacks()[1..]
-    } else {
-      every fallback in (old self).fallbacks() { @accounts_for(fallback) }
-    }
-  }
-
-  claim if (old self).trusts_fallbacks() { @trusts_fallbacks() }
-
-  if @in_reserve.take_next() is some(reserve) {
-    if @probe(reserve.pair) is some(strength) { @connect(Path { pair: reserve.pair, strength }) }
-    return :fallback
-  }
-
-  // A suspect has to wait until the search has been through all the other paths.
-  if @advance_search() is some(found)
-      and (@has_searched_all or not @failures.suspects(found.pair)) {
-    @connect(found)
-  }
-
-  if not @is_up() and @search.is_between_rounds() { @has_searched_all = true }
-  :search
-}
-
-fn Link.connect(edit self, path: Path) {
-  proved require not @is_up()
-    and path.pair.width == :narrow
-    and @in_reserve.previous?.pair != path.pair
-  claim @path == if path.strength >= @options.usable { some(path) } else { old @path }
-  claim every fallback in (old self).fallbacks() { @accounts_for(fallback) }
-  claim if every fallback in (old self).fallbacks() { not fallback.pair.arrives_near(path.pair) } {
-    @fallbacks() == (old self).fallbacks()
-  }
-
-  if path.strength < @options.usable { return }
-  @path = path
-  @in_reserve.fallbacks.forget_near(path.pair)
-}
-
-// Spends a slot of the budget.
-fn Link.run_upkeep(edit self, current: Path) -> Outcome {
-  proved require @path == current
-  claim result == :upkeep and @is_up()
-  claim if @path == current { @accounts_for_all_but_one((old self).fallbacks()) }
-  claim if (old self).has_fallbacks_apart() { @has_fallbacks_apart() }
-  claim if (old self).trusts_fallbacks() { @trusts_fallbacks() }
-  claim @is_acknowledged == (old @is_acknowledged and @is_on(current.pair))
-  claim @in_reserve.previous == (old self).previous_after_upkeep(@path?.pair)
-  claim Radio.probe.calls.size == 1 and Radio.send never called
-  claim @sends_since_probe == 0
-  claim if @path is some(to) and to != current {
-    (old self).prefers(to, current)
-      and every Radio.probe(pair) returned reading { pair == to.pair and reading == to.strength }
-  }
-
-  claim every nudge: Nudge {
-    if nudge.headset != 0 and @is_on(current.pair.nudged(nudge)) {
-      every fallback in (old self).fallbacks() {
-        @accounts_for(Path { ..fallback, pair: fallback.pair.nudged(nudge) })
-      }
-    }
-  }
-
-  chore = chore_for(@turn)
-  @turn = (@turn + 1) % 16
-  match chore {
-    :track(nudge) => @track(current, nudge)
-    :refresh => @refresh(current)
-    :survey => @survey(current)
-  }
-
-  :upkeep
-}
-
-fn Link.track(edit self, current: Path, nudge: Nudge) {
-  proved require @path == current
-  claim @in_reserve.previous == (old self).previous_after_upkeep(@path?.pair)
-  claim if (old self).trusts_fallbacks() { @trusts_fallbacks() }
-
-  // The link moves just when the neighbor is stronger by more than the margin, and needn't wait.
-  claim Radio.probe(current.pair.nudged(nudge)) called
-  claim every Radio.probe(probed) returned reading {
-    if reading is some(strength)
-        and strength > current.strength + @options.switch_margin
-        and @may_swap_to(probed) {
-      @path == Path { pair: probed, strength }
-    } else {
-      @path == old @path and @fallbacks() == (old self).fallbacks()
-    }
-  }
-
-  // The fallbacks turn with the headset, and stay where they are after a move at the base.
-  claim if @path != current {
-    every fallback in (old self).fallbacks() {
-      @accounts_for(
-        if nudge.headset == 0 {
-          fallback
-        } else {
-          Path { ..fallback, pair: fallback.pair.nudged(nudge) }
-        }
-      )
-    }
-  }
-
-  pair = current.pair.nudged(nudge)
-  neighbor = Path { pair, strength: @probe(pair) else return }
-  if not @prefers(neighbor, current) { return }
-
-  // A move at the headset is mostly a turn of the head, which moves every path alike.
-  if nudge.headset != 0 {
-    @in_reserve.fallbacks.nudge_all(nudge)
-    @in_reserve.fallbacks.forget_suspects(@failures)
-  }
-
-  @switch(current, neighbor)
-}
-
-fn Link.refresh(edit self, current: Path) {
-  proved require @path == current
-  claim @in_reserve.previous == (old self).previous_after_upkeep(@path?.pair)
-  claim if (old self).trusts_fallbacks() { @trusts_fallbacks() }
-  claim @is_acknowledged == (old @is_acknowledged and @is_on(current.pair))
-  claim @accounts_for_all_but_one((old self).fallbacks())
-
-  // A fallback is only given up on if it was the one that was probed.
-  claim every fallback in (old self).fallbacks() {
-    Radio.probe(fallback.pair) called or @accounts_for(fallback)
-  }
-
-  if @in_reserve.fallbacks.next_to_check() is some(pair) and not pair.is_neighbor_of(current.pair) {
-    @measure(current, pair)
-  } else {
-    @survey(current)
-  }
-}
-
-fn Link.survey(edit self, current: Path) {
-  proved require @path == current
-  claim @in_reserve.previous == (old self).previous_after_upkeep(@path?.pair)
-  claim if (old self).trusts_fallbacks() { @trusts_fallbacks() }
-  claim @is_acknowledged == (old @is_acknowledged and @is_on(current.pair))
-  claim @accounts_for_all_but_one((old self).fallbacks())
-  claim every fallback in (old self).fallbacks() {
-    Radio.probe(fallback.pair) called or @accounts_for(fallback)
-  }
-
-  if @candidate.take() is some(pair) and not pair.is_neighbor_of(current.pair) {
-    return @measure(current, pair)
-  }
-
-  found = @advance_search() else return
-
-  // The search may have heard it several probes ago, which is too long to give up any path on.
-  if @prefers(found, current) { @candidate = found.pair } else { @offer_fallback(current, found) }
-}
-
-fn Link.measure(edit self, current: Path, pair: Pair) {
-  proved require @path == current and pair.width == :narrow
-
-  // Only tracking may move to a neighbor, since the fallbacks have to turn with it.
-  proved require not pair.is_neighbor_of(current.pair)
-
-  claim @path is some(path) and (path == current or path.pair == pair)
-  claim if (old self).trusts_fallbacks() { @trusts_fallbacks() }
-  claim @is_acknowledged == (old @is_acknowledged and @is_on(current.pair))
-  claim every fallback in (old self).fallbacks() {
-    fallback.pair == pair or @accounts_for(fallback)
-  }
-
-  if @probe(pair) is some(strength) {
-    @consider(current, Path { pair, strength })
-  } else {
-    @in_reserve.fallbacks.forget(pair)
-  }
-}
-
-// Takes in a new measurement of a narrow pair, which may be swapped in or kept as a fallback.
-fn Link.consider(edit self, current: Path, found: Path) {
-  proved require @path == current and found.pair.width == :narrow
-  claim if (old self).trusts_fallbacks() { @trusts_fallbacks() }
-  claim if (old self).has_fallbacks_apart() { @has_fallbacks_apart() }
-
-  spec is_better = found.strength > current.strength + (old self).options.switch_margin
-    and (old self).may_swap_to(found.pair)
-  claim @path == if is_better { found } else { current }
-
-  // Whichever of the two isn't used is offered as a fallback, and no other is lost for nothing.
-  claim @accounts_for(if is_better { current } else { found })
-  claim every fallback in (old self).fallbacks() {
-    fallback.pair == found.pair or @accounts_for(fallback)
-  }
-
-  @in_reserve.fallbacks.forget(found.pair)
-  if @prefers(found, current) { @switch(current, found) } else { @offer_fallback(current, found) }
-}
-
-fn Link.switch(edit self, from: Path, to: Path) {
-  proved require @path == from and to.pair.width == :narrow
-  claim @has_fallbacks_apart()
-  claim every fallback in (old self).fallbacks() { @accounts_for(fallback) }
-
-  @in_reserve.note_swap(from, to.pair, has_worked: @is_acknowledged)
-  if to.pair != from.pair { @is_acknowledged = false }
-  @path = to
-  @search.note_swap(to.pair)
-  @in_reserve.fallbacks.forget_near(to.pair)
-  @offer_fallback(to, from)
-}
-
-// Keeps a path as a fallback, if it could stand in for the current one.
-fn Link.offer_fallback(edit self, current: Path, other: Path) {
-  proved require other.pair.width == :narrow
-  claim every earlier in (old self).fallbacks() { makes_needless(@fallbacks(), earlier) }
-  claim if (old self).trusts_fallbacks() { @trusts_fallbacks() }
-
-  if other.strength >= @options.usable
-      and not other.pair.arrives_near(current.pair)
-      and not @failures.suspects(other.pair) {
-    @in_reserve.fallbacks.remember(other)
-  }
-}
-
-fn Link.prefers(self, other: Path, current: Path) -> Bool {
-  Int(other.strength) - current.strength > @options.switch_margin and @may_swap_to(other.pair)
-}
-
-fn Link.may_swap_to(self, pair: Pair) -> Bool {
-  // While frames get through, nothing but the wait holds a pair back.
-  claim if @is_acknowledged {
-    result == every failure in @failures.items {
-      failure.pair != pair or @failures.step - failure.step > @options.retry_after
-    }
-  }
-
-  not @failures.is_waiting(pair) and not @failures.suspects(pair)
 }
 
 fn Link.advance_search(edit self) -> Path? {
