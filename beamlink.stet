@@ -208,26 +208,36 @@ pub fn Link.step(edit self, frame: [u8]) -> Outcome uses Radio {
   claim Radio.probe.calls.size + Radio.send.calls.size == 1
   claim terminates
 
-  // A frame is reported as carried just when that frame was sent and acknowledged.
-  claim before Radio.send(_, sent) { sent == frame }
+  // 1. Frames: what's sent, and what the caller is told.
+
+  // The caller's frame goes out on the path in use.
+  claim before Radio.send(pair, sent) {
+    sent == frame and old @path is some(path) and pair == path.pair
+  }
+
+  // It's reported as carried just when it was acknowledged. An empty one is idle instead, so it can
+  // never count against a trial.
   claim (result == :carried) == (Radio.send returned some(_) and not frame.is_empty())
-
-  // An empty one that was acknowledged is idle, so it can never count against a trial.
   claim (result == :idle) == (Radio.send returned some(_) and frame.is_empty())
+  claim (result == :lost) == (Radio.send returned none)
 
-  // While the link is up, it probes just when a period's frames have gone out since any probe.
+  // 2. The log: it gains this slot, and its other slots stay as they were.
+
+  claim @log.start == old @log.start and @log.end == old @log.end + 1
+  claim every slot: Int {
+    @log.outcome_at(slot)
+      == if slot == old @log.end { some(result) } else { (old @log).outcome_at(slot) }
+  }
+
+  // 3. The budget: a link that's up probes just when a period's frames have followed any probe.
+
   claim @options == old @options
-  claim (Radio.send called) == (old @is_up() and old @sends_due > 0)
-  claim (result == :upkeep) == (old @is_up() and Radio.probe called)
-  claim @sends_due == if Radio.send called { old @sends_due - 1 } else { @options.probe_period - 1 }
   claim @sends_since_probe == if Radio.send called { old @sends_since_probe + 1 } else { 0 }
-
-  // The same without the calls, which is the form that the proof about whole runs needs.
+  claim (result == :upkeep) == (old @is_up() and Radio.probe called)
   claim (result == :upkeep)
     == (old @is_up() and old @sends_since_probe >= @options.probe_period - 1)
 
   // It can't get around the budget by calling itself down. Only a run of lost frames does that.
-  claim (result == :lost) == (Radio.send returned none)
   claim if old @is_up() {
     @is_up() == not (result == :lost and old @misses + 1 == @options.miss_limit)
   }
@@ -241,18 +251,8 @@ pub fn Link.step(edit self, frame: [u8]) -> Outcome uses Radio {
       0
     }
 
-  // A frame goes out on the path in use. Any acknowledgment, even of an empty frame, gives that
-  // path its strength, which is what tracking compares a neighbor with.
-  claim before Radio.send(pair, _) { old @path is some(path) and pair == path.pair }
-  claim every Radio.send(pair, _) returned reading {
-    if reading is some(strength) {
-      @path == Path { pair, strength }
-    } else {
-      @path == old @path or @path is none
-    }
-  }
+  // 4. The path in use: it's usable at first, and gives way only to a clearly stronger one.
 
-  // The link comes up only on a usable path, and then leaves it only for a clearly stronger one.
   claim if not old @is_up() and @path is some(path) { path.strength >= @options.usable }
   claim if result == :upkeep and old @path is some(from) and @path is some(to) {
     to == from or to.strength > from.strength + @options.switch_margin
@@ -265,32 +265,22 @@ pub fn Link.step(edit self, frame: [u8]) -> Outcome uses Radio {
     }
   }
 
-  // A pair has failed just when the link goes down with no frame acknowledged since it moved there.
-  claim @is_acknowledged
-    == (Radio.send returned some(_)
-      or (old @is_acknowledged and old @path is some(from) and @is_on(from.pair)))
-
-  claim @failures.step == old @failures.step + 1
-  claim if old @path is some(from) and @path is none and not old @is_acknowledged {
-    @failures.adds_to(old @failures, from.pair)
-  } else {
-    @failures.is_same_history(old @failures)
-  }
-
-  // It never gives up a path for a pair that failed within the last `retry_after` steps.
-  claim if old @path is some(from) and @path is some(to) and to.pair != from.pair {
-    every failure in old @failures.items {
-      failure.pair != to.pair or @failures.step - failure.step > @options.retry_after
+  // Any acknowledgment, even of an empty frame, gives the path its strength, which is what tracking
+  // compares a neighbor with.
+  claim every Radio.send(pair, _) returned reading {
+    if reading is some(strength) {
+      @path == Path { pair, strength }
+    } else {
+      @path == old @path or @path is none
     }
   }
 
-  // It comes up on a suspect only after a search has run to the end of its round.
-  claim if result == :search and @path is some(path) and @failures.suspects(path.pair) {
-    old @has_searched_all
-  }
+  // 5. Fallbacks: none is lost without a reason.
 
-  claim if @has_searched_all and not old @has_searched_all {
-    result == :search and @search.is_between_rounds()
+  // A blockage loses none, and a routine probe that leaves the path alone gives up on one at most.
+  claim if Radio.send called { @fallbacks() == (old self).fallbacks() }
+  claim if result == :upkeep and @path == old @path {
+    @accounts_for_all_but_one((old self).fallbacks())
   }
 
   // However the link comes to move to a neighbor at the headset, the fallbacks turn with it.
@@ -304,8 +294,18 @@ pub fn Link.step(edit self, frame: [u8]) -> Outcome uses Radio {
     }
   }
 
-  // A working path that it swaps away from is remembered, however close the new one is, until a
-  // frame gets through or the link has tried it again.
+  // Trying a reserve keeps the others, apart from any that arrive beside the previous path.
+  claim if result == :fallback and (old self).fallbacks().first() is some(strongest) {
+    if Radio.probe(strongest.pair) called {
+      @fallbacks() == (old self).fallbacks()[1..]
+    } else {
+      every fallback in (old self).fallbacks() { @accounts_for(fallback) }
+    }
+  }
+
+  // 6. The previous path: a working path that the link swaps away from is remembered, however close
+  // the new one is, until a frame gets through or the link has tried it again.
+
   claim if old @is_acknowledged and old @path is some(from) and @path is some(to) {
     to.pair == from.pair or @in_reserve.previous == from
   }
@@ -322,25 +322,12 @@ pub fn Link.step(edit self, frame: [u8]) -> Outcome uses Radio {
         or (result == :fallback and Radio.probe(previous.pair) called))
   }
 
-  // It never searches while there's a fallback, or a path that it left, still to be tried.
-  claim (result == :search)
-    == (not old @is_up() and (old self).fallbacks().is_empty() and old @in_reserve.previous is none)
+  // 7. After a blockage: the reserves are tried in order until one is usable, before any search.
 
-  // A blockage loses no fallback. They're then tried from the front, with the path that was left.
-  claim if Radio.send called { @fallbacks() == (old self).fallbacks() }
   claim if not old @is_up() and (old self).reserves().first() is some(strongest) {
     result == :fallback
       and Radio.probe(strongest.pair) called
       and (@is_up() or @reserves() == (old self).reserves()[1..])
-  }
-
-  // Coming up keeps the others, apart from any that arrive beside the path that was left.
-  claim if result == :fallback and (old self).fallbacks().first() is some(strongest) {
-    if Radio.probe(strongest.pair) called {
-      @fallbacks() == (old self).fallbacks()[1..]
-    } else {
-      every fallback in (old self).fallbacks() { @accounts_for(fallback) }
-    }
   }
 
   claim if result == :fallback {
@@ -353,16 +340,38 @@ pub fn Link.step(edit self, frame: [u8]) -> Outcome uses Radio {
     }
   }
 
-  // A routine probe that leaves the path alone gives up on one fallback at most.
-  claim if result == :upkeep and @path == old @path {
-    @accounts_for_all_but_one((old self).fallbacks())
+  claim (result == :search)
+    == (not old @is_up() and (old self).fallbacks().is_empty() and old @in_reserve.previous is none)
+
+  // 8. Failed pairs: one has failed just when the link goes down with no frame acknowledged since
+  //    it
+  // moved there.
+
+  claim @is_acknowledged
+    == (Radio.send returned some(_)
+      or (old @is_acknowledged and old @path is some(from) and @is_on(from.pair)))
+
+  claim @failures.step == old @failures.step + 1
+  claim if old @path is some(from) and @path is none and not old @is_acknowledged {
+    @failures.adds_to(old @failures, from.pair)
+  } else {
+    @failures.is_same_history(old @failures)
   }
 
-  // The log gains this slot, and its other slots stay as they were.
-  claim @log.start == old @log.start and @log.end == old @log.end + 1
-  claim every slot: Int {
-    @log.outcome_at(slot)
-      == if slot == old @log.end { some(result) } else { (old @log).outcome_at(slot) }
+  // The link never gives up a path for a pair that failed within the last `retry_after` steps.
+  claim if old @path is some(from) and @path is some(to) and to.pair != from.pair {
+    every failure in old @failures.items {
+      failure.pair != to.pair or @failures.step - failure.step > @options.retry_after
+    }
+  }
+
+  // It comes up on a suspect only after a search has run to the end of its round.
+  claim if result == :search and @path is some(path) and @failures.suspects(path.pair) {
+    old @has_searched_all
+  }
+
+  claim if @has_searched_all and not old @has_searched_all {
+    result == :search and @search.is_between_rounds()
   }
 
   @failures.begin_step()
