@@ -27,7 +27,7 @@ pub type Failures {
 
   claim @worked_at <= @step and every failure in @items { failure.step <= @step }
 
-pub fn Failures.new(retry_after: StepCount = 0) -> Failures {
+pub fn Failures.new(retry_after: StepCount) -> Failures {
   Failures { retry_after, step: 0, items: [], worked_at: 0 }
 }
 

@@ -19,7 +19,7 @@ pub type Search {
   glare: Glare,
 }
 
-pub fn Search.new(usable: Strength = Strength.min_value()) -> Search {
+pub fn Search.new(usable: Strength) -> Search {
   Search { stage: :sweeping(0), leads: [none; wide_pair_count], glare: Glare(usable) }
 }
 
@@ -35,7 +35,7 @@ pub fn Search.next_pair(self) -> Pair {
 }
 
 // Takes the reading for `next_pair`. Returns a narrow pair whenever it has arrived at one.
-pub fn Search.record(edit self, reading: Strength?, failures: Failures = Failures()) -> Path? {
+pub fn Search.record(edit self, reading: Strength?, failures: Failures) -> Path? {
   claim if result is some(path) { path.pair.width == :narrow }
 
   match edit @stage {
