@@ -129,8 +129,8 @@ test "a turn of the head doesn't make a fallback of a failed pair" {
 
 type Wait = Int where 0 <= it <= 4000
 type PathCount = Int where 1 <= it <= 16
-type Period = Int where 2 <= it <= 20
-type MissLimit = Int where 1 <= it <= 60
+type DrawnPeriod = Int where 2 <= it <= 20
+type DrawnLimit = Int where 1 <= it <= 60
 
 // Usable paths in no order, each in a wide pair of its own, so that a search can find them all.
 fn scattered(count: PathCount, seed: Int) -> List<Path> {
@@ -145,8 +145,8 @@ fn scattered(count: PathCount, seed: Int) -> List<Path> {
 test "wherever the bad paths are, and whichever one heals, the link gets to it" (
   seed: Int,
   count: PathCount,
-  period: Period,
-  limit: MissLimit,
+  period: DrawnPeriod,
+  limit: DrawnLimit,
   wait: Wait,
   heals_at: u16,
 ) {

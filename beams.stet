@@ -31,13 +31,21 @@ pub table Nudge | base: Int | headset: Int {
   base_right    | -1        | 0
 }
 
-// There are four wide beams at each end.
-pub const wide_pair_count = 16
+const wide_directions = Width.wide.directions
+
+// Each end has this many wide beams.
+const wide_beam_count = 4
+
+pub const wide_pair_count = wide_beam_count * wide_beam_count
 
 pub fn wide_pair(index: Int) -> Pair {
   require 0 <= index < wide_pair_count
 
-  Pair { base: u8(index / 4 * 8), headset: u8(index % 4 * 8), width: :wide }
+  Pair {
+    base: u8(index / wide_beam_count * wide_directions),
+    headset: u8(index % wide_beam_count * wide_directions),
+    width: :wide,
+  }
 }
 
 // Returns one of the four pairs of the next width that together cover this one.
@@ -80,7 +88,8 @@ pub fn Pair.overhears(self, narrow: Pair) -> Bool {
 }
 
 pub fn Pair.shares_wide_pair(self, other: Pair) -> Bool {
-  @base / 8 == other.base / 8 and @headset / 8 == other.headset / 8
+  @base / wide_directions == other.base / wide_directions
+    and @headset / wide_directions == other.headset / wide_directions
 }
 
 // Whether one nudge takes the other pair to this one.

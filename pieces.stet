@@ -138,8 +138,8 @@ pub spec fn is_saved_as(
 // A piece's part of the session, and the number of its bytes.
 pub data Piece { part: Session, size: Size }
 
-// Reads the piece at the start of the input. Returns none if it's cut short or damaged, or holds
-// something that `encode` never writes.
+// Reads the piece at the start of the input. Returns none if it's cut short or damaged, or if its
+// contents don't make a valid session.
 pub fn decode(input: [u8]) -> Piece? {
   claim if result is some(piece) {
     envelope.open(input) is some(opened) and opened.size == piece.size

@@ -20,7 +20,7 @@ pub type Trial = pieces.Trial
 // Why reading stopped.
 pub type Ending =
   | reached_end
-  | unreadable       // The next piece is cut short or damaged.
+  | unreadable       // The next piece is cut short or damaged, or its contents are invalid.
   | does_not_follow  // It has another session name or slot length, or its log starts elsewhere.
 
 pub data Reading {

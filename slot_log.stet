@@ -27,7 +27,10 @@ pub type SlotLog {
   pub readonly start: Int,
   pub readonly end: Int,
   pub readonly gaps: List<Gap>,
-  upkeep_period: Period,  // The link's when the log began. It's part of a saved piece.
+
+  // The link's probe period when the log began. It's only here to be written into saved pieces, and
+  // has no effect on the gaps, whose strides come from `record`.
+  period_to_save: Period,
 }
   claim 0 <= @start <= @end
   claim every gap in @gaps {
@@ -49,24 +52,25 @@ pub spec fn SlotLog.includes(self, part: SlotLog) -> Bool {
   every slot in part.start..part.end { @outcome_at(slot) == part.outcome_at(slot) }
 }
 
-pub fn starting_at(start: Int, upkeep_period: Period) -> SlotLog {
+pub fn starting_at(start: Int, period_to_save: Period) -> SlotLog {
   require start >= 0
 
-  SlotLog { start, end: start, gaps: [], upkeep_period }
+  SlotLog { start, end: start, gaps: [], period_to_save }
 }
 
-// What a log is made of, in a form that can be saved. It needn't make a valid log.
+// What a log is made of, in a form that can be saved. It needn't make a valid log. The fields'
+// names are part of the saved bytes, so they can't change.
 pub data Parts { start: Int, end: Int, gaps: List<Gap>, upkeep_period: Period }
 
 pub spec fn has_parts(log: SlotLog, parts: Parts) -> Bool {
   log.start == parts.start
     and log.end == parts.end
     and log.gaps == parts.gaps
-    and log.upkeep_period == parts.upkeep_period
+    and log.period_to_save == parts.upkeep_period
 }
 
 pub fn to_parts(log: SlotLog) -> Parts {
-  Parts { start: log.start, end: log.end, gaps: log.gaps, upkeep_period: log.upkeep_period }
+  Parts { start: log.start, end: log.end, gaps: log.gaps, upkeep_period: log.period_to_save }
 }
 
 // Returns none unless the parts keep all of a log's rules. Among them is that upkeep is never every
@@ -86,7 +90,7 @@ pub fn from_parts(take parts: Parts) -> SlotLog? {
     next_free = gap.last + 1
   }
 
-  SlotLog { start, end, gaps, upkeep_period }
+  SlotLog { start, end, gaps, period_to_save: upkeep_period }
 }
 
 // Adds the next slot, in which the link had this probe period.
