@@ -1,5 +1,6 @@
 import ./beamlink { Link, Radio }
 import ./simulation { RoomRadio }
+import ./test/support/walking { Wearer, count_probes }
 
 test "a walker stays in the room, at a human pace, and raises an arm at times" {
   var walk = Walk(Room {}, each(1, 2)), raised = 0
@@ -17,23 +18,11 @@ test "a walker stays in the room, at a human pace, and raises an arm at times" {
 
 test "a walk needs a valid room" { expect Walk(Room { depth: 0.0 }, 1) fails :bad_room }
 
-// Returns a link that has followed a walker, in slots of 100 microseconds.
-fn link_after_walk(seconds: Int, seed: Int) -> Link {
-  var walk = Walk(Room {}, seed), radio = RoomRadio(Room {}, walk.pose, seed), link = Link()
-  for _ in 0..seconds * 1000 {
-    radio.move_to(walk.advance())
-    with Radio = edit radio {
-      for _ in 0..10 { _ = link.step("frame") }
-    }
-  }
-
-  link
-}
-
 test "on a walk, searching takes little airtime, and nearly all the rest carries data" {
-  log = link_after_walk(20, each(1, 2, 3)).log
-  probes = log.count(:upkeep) + log.count(:fallback) + log.count(:search)
-  expect probes * 1000 <= log.end * 53
+  var wearer = Wearer(Room {}, each(1, 2, 3))
+  wearer.walk_for(20s)
+  log = wearer.link.log
+  expect count_probes(log) * 1000 <= log.end * 53
   expect log.count(:carried) * 1000 >= log.end * 946
 }
 
@@ -52,18 +41,13 @@ test "the link follows a head that turns at 600 degrees a second, without losing
 }
 
 test "on a walk, the link usually has a fallback, and its fallbacks really work" {
-  var walk = Walk(Room {}, 1), radio = RoomRadio(Room {}, walk.pose, 1), link = Link()
-  var covered = 0, remembered = 0, working = 0
+  var wearer = Wearer(Room {}, 1), covered = 0, remembered = 0, working = 0
   for _ in 0..30_000 {
-    radio.move_to(walk.advance())
-    with Radio = edit radio {
-      for _ in 0..10 { _ = link.step("frame") }
-    }
-
-    good = link.fallbacks().count(fallback => radio.level(fallback.pair) >= 8.0)
+    wearer.walk_for(1ms)
+    good = wearer.link.fallbacks().count(fallback => wearer.radio.level(fallback.pair) >= 8.0)
     covered += Int(good > 0)
     working += good
-    remembered += link.fallbacks().size
+    remembered += wearer.link.fallbacks().size
   }
 
   expect covered * 100 >= 30_000 * 60

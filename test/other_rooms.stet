@@ -1,8 +1,8 @@
 // Walks through rooms of several kinds. In some there's often no path at all, so the link is judged
 // against all 1,024 pairs: it may be down for long only while none of them would do.
-import beamlink { Link, Pair, Radio }
+import beamlink { Pair }
 import beamlink/simulation { Point, Room, RoomRadio }
-import beamlink/walk { Walk }
+import ./support/walking { Wearer, count_probes }
 
 // A path this strong measures as usable whatever the noise.
 const surely_usable = 9.0
@@ -24,21 +24,15 @@ fn has_usable_pair(radio: RoomRadio) -> Bool {
 
 // Returns the rule that a minute's walk broke, if any.
 fn broken_rule(case: Case, seed: Int) -> Text? {
-  var walker = Walk(case.room, seed), radio = RoomRadio(case.room, walker.pose, seed), link = Link()
-  var waited_ms = 0
+  var wearer = Wearer(case.room, seed), waited_ms = 0
   for _ in 0..60_000 {
-    radio.move_to(walker.advance())
-    var carried = 0
-    with Radio = edit radio {
-      for _ in 0..10 { carried += Int(link.step("frame") == :carried) }
-    }
-
-    waited_ms = if carried == 0 and has_usable_pair(radio) { waited_ms + 1 } else { 0 }
+    has_carried = wearer.advance().has(:carried)
+    waited_ms = if not has_carried and has_usable_pair(wearer.radio) { waited_ms + 1 } else { 0 }
     if waited_ms > longest_wait_ms { return "a usable path is found within {longest_wait_ms} ms" }
   }
 
-  log = link.log
-  probes = log.count(:upkeep) + log.count(:fallback) + log.count(:search)
+  log = wearer.link.log
+  probes = count_probes(log)
   if log.count(:upkeep) * 20 > log.end { return "upkeep takes at most 5% of the airtime" }
   if case.reflects_well and probes * 1000 > log.end * 52 { return "probes take at most 5.2%" }
   none

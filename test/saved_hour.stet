@@ -2,9 +2,9 @@
 import beamlink { Link, Pair, Radio, Strength }
 import beamlink/exclusions
 import beamlink/records { Trial }
-import beamlink/simulation { Room, RoomRadio }
+import beamlink/simulation { Room }
 import beamlink/trials { Span, Tolerance }
-import beamlink/walk { Walk }
+import ./support/walking { Wearer }
 
 const tolerance = Tolerance { longest: 20, total: 100 }
 
@@ -19,17 +19,10 @@ fn Saved.add(edit self, edit link: Link) {
 }
 
 fn walked_hour(frame: Str) -> Saved {
-  var walker = Walk(Room {}, 7), radio = RoomRadio(Room {}, walker.pose, 7), link = Link()
-  var saved = Saved {}
+  var wearer = Wearer(Room {}, 7), saved = Saved {}
   for _ in 0..720 {
-    for _ in 0..5000 {
-      radio.move_to(walker.advance())
-      with Radio = edit radio {
-        for _ in 0..10 { _ = link.step(frame) }
-      }
-    }
-
-    saved.add(edit link)
+    wearer.walk_for(5s, frame)
+    saved.add(edit wearer.link)
   }
 
   saved
