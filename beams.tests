@@ -1,3 +1,5 @@
+import ./test/support/rooms { narrow_pairs }
+
 test "splitting the wide pairs reaches every narrow pair exactly once" {
   var pending = List.filled_by(wide_pair_count, index => wide_pair(index)), reached = Set<Pair>()
   while pending.pop() is some(pair) {
@@ -28,15 +30,8 @@ test "a nudge wraps around the circle" {
 
 test "a pair has four neighbors, even where the circle wraps around" {
   pair = Pair { base: 0, headset: 31 }
-  var neighbors = List<(Int, Int)>()
-  for base in 0..32 {
-    for headset in 0..32 {
-      other = Pair { base: u8(base), headset: u8(headset) }
-      if other.is_neighbor_of(pair) { neighbors.push((base, headset)) }
-    }
-  }
-
-  expect neighbors == [(0, 0), (0, 30), (1, 31), (31, 31)]
+  neighbors = narrow_pairs.filter(other => other.is_neighbor_of(pair))
+  expect neighbors.map(other => (other.base, other.headset)) == [(0, 0), (0, 30), (1, 31), (31, 31)]
 }
 
 test "two pairs arrive near each other if they're within two directions at the headset" {

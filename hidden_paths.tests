@@ -1,15 +1,11 @@
 // Checks that a strong path doesn't hide the reflections in other wide pairs from a wearer who
 // stands still. That takes the simulated room, since an ideal beam hears nothing outside itself.
 import random
-import ./beamlink { Link, Pair, Radio }
+import ./beamlink { Link, Nudge, Pair, Radio }
 import ./jammed { JammedRadio, jammed_link }
 import ./simulation { Point, Pose, Room, RoomRadio }
+import ./test/support/rooms { booth, corridor, hall, lab, narrow_pairs }
 import ./trials { Span, Tolerance }
-
-const lab = Room {}
-const hall = Room { width: 12.0, depth: 10.0, base: Point { x: 6.0, y: 5.0 } }
-const booth = Room { width: 3.0, depth: 3.0, base: Point { x: 0.2, y: 0.2 } }
-const corridor = Room { width: 20.0, depth: 2.0, base: Point { x: 0.5, y: 1.0 } }
 
 fn run(edit link: Link, edit radio: RoomRadio, steps: Size) {
   with Radio = edit radio {
@@ -51,16 +47,8 @@ data Peak { pair: Pair, level: F64 }
 
 // The plain way to find a room's paths: try all 1,024 pairs, for those that beat their neighbors.
 fn peaks_of(radio: RoomRadio) -> List<Peak> {
-  var peaks = List<Peak>()
-  for at in 0..1024 {
-    pair = Pair { base: u8(at / 32), headset: u8(at % 32) }
-    level = radio.level(pair)
-    if beamlink.Nudge.all.all(nudge => radio.level(pair.nudged(nudge)) < level) {
-      peaks.push(Peak { pair, level })
-    }
-  }
-
-  peaks
+  measured = narrow_pairs.map(pair => Peak { pair, level: radio.level(pair) })
+  measured.filter(peak => Nudge.all.all(nudge => radio.level(peak.pair.nudged(nudge)) < peak.level))
 }
 
 fn apart(a: Int, b: Int) -> Int { min((a - b).floor_mod(32), (b - a).floor_mod(32)) }

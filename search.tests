@@ -2,6 +2,7 @@ import random
 import ./beamlink { Radio }
 import ./ideal { hear, path_at }
 import ./simulation { Point, Pose, Room, RoomRadio }
+import ./test/support/rooms { narrow_pairs }
 
 // With this as `usable`, every find counts as a source of glare.
 const any_strength = Strength.min_value()
@@ -117,18 +118,6 @@ test "even the first round looks past a suspect's glare, and gives the clear pat
     == [outshone, its_glare, at_edge]
 }
 
-// The plain version: try every narrow pair.
-fn best_level(radio: RoomRadio) -> F64 {
-  var best = -F64.infinity()
-  for base in 0..32 {
-    for headset in 0..32 {
-      best = max(best, radio.level(Pair { base: u8(base), headset: u8(headset) }))
-    }
-  }
-
-  best
-}
-
 test "in a room, one round comes close to the best of all 1,024 narrow pairs" {
   var rng = random.new(1)
   for seed in 0..200 {
@@ -144,6 +133,6 @@ test "in a room, one round comes close to the best of all 1,024 narrow pairs" {
     }
 
     // At the edge of a beam, noise can tip the choice toward its neighbor.
-    expect found >= best_level(radio) - 4.0
+    expect narrow_pairs.all(pair => found >= radio.level(pair) - 4.0)
   }
 }

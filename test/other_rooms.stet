@@ -1,7 +1,7 @@
 // Walks through rooms of several kinds. In some there's often no path at all, so the link is judged
 // against all 1,024 pairs: it may be down for long only while none of them would do.
-import beamlink { Pair }
-import beamlink/simulation { Point, Room, RoomRadio }
+import beamlink/simulation { Room, RoomRadio }
+import ./support/rooms { booth, corridor, hall, lab, narrow_pairs, padded_lab }
 import ./support/walking { Wearer, count_probes }
 
 // A path this strong measures as usable whatever the noise.
@@ -13,13 +13,7 @@ const longest_wait_ms = 21
 data Case { name: Str, room: Room, reflects_well: Bool }
 
 fn has_usable_pair(radio: RoomRadio) -> Bool {
-  for base in 0..32 {
-    for headset in 0..32 {
-      if radio.level(Pair { base: u8(base), headset: u8(headset) }) >= surely_usable { return true }
-    }
-  }
-
-  false
+  narrow_pairs.any(pair => radio.level(pair) >= surely_usable)
 }
 
 // Returns the rule that a minute's walk broke, if any.
@@ -39,15 +33,12 @@ fn broken_rule(case: Case, seed: Int) -> Text? {
 }
 
 fn main() -> u8 {
-  booth = Room { width: 3.0, depth: 3.0, base: Point { x: 0.2, y: 0.2 } }
-  hall = Room { width: 12.0, depth: 10.0, base: Point { x: 6.0, y: 5.0 } }
-  corridor = Room { width: 20.0, depth: 2.0, base: Point { x: 0.5, y: 1.0 } }
   cases = [
-    Case { name: "lab", room: Room {}, reflects_well: true },
+    Case { name: "lab", room: lab, reflects_well: true },
     Case { name: "booth", room: booth, reflects_well: true },
     Case { name: "hall", room: hall, reflects_well: true },
     Case { name: "corridor", room: corridor, reflects_well: false },
-    Case { name: "padded lab", room: Room { wall_loss: 25.0 }, reflects_well: false },
+    Case { name: "padded lab", room: padded_lab, reflects_well: false },
   ]
 
   var status: u8 = 0
