@@ -4,14 +4,9 @@ import random
 import ./beamlink { Link, Nudge, Pair, Radio }
 import ./jammed { JammedRadio, jammed_link }
 import ./simulation { Point, Pose, Room, RoomRadio }
+import ./steps { run_steps }
 import ./test/support/rooms { booth, corridor, hall, lab, narrow_pairs }
 import ./trials { Span, Tolerance }
-
-fn run(edit link: Link, edit radio: RoomRadio, steps: Size) {
-  with Radio = edit radio {
-    for _ in 0..steps { _ = link.step("frame") }
-  }
-}
 
 test "a jammed direct path doesn't hide a reflection in the next wide pair" {
   (room, pose) = each(
@@ -24,10 +19,10 @@ test "a jammed direct path doesn't hide a reflection in the next wide pair" {
 test "a wearer who faces the base has a fallback, so a raised arm takes no search" {
   pose = Pose { at: Point { x: 3.73, y: 1.31 }, heading: 162.0 }
   var link = Link(), radio = RoomRadio(lab, pose, each(1, 2, 3))
-  run(edit link, edit radio, 50_000)
+  with Radio = edit radio { _ = run_steps(edit link, 50_000) }
   _ = link.take_log()
   radio.move_to(Pose { ..pose, arm: 354.0 })
-  run(edit link, edit radio, 1000)
+  with Radio = edit radio { _ = run_steps(edit link, 1000) }
 
   trial = Span { start: 50_000, end: 51_000 }
   expect link.log.count(:search) == 0
@@ -83,23 +78,12 @@ test "wherever the wearer stands, every path within README.md's limits is found"
   })
 
   while not missing.is_empty() and link.log.end < 100_000 {
-    run(edit link, edit radio, 500)
+    with Radio = edit radio { _ = run_steps(edit link, 500) }
     known = link.fallbacks().map(path => path.pair) + [link.path?.pair else continue]
     missing.retain(peak => not known.any(pair => are_within(1, pair, peak.pair)))
   }
 
   expect missing == []
-}
-
-fn carries_a_frame(edit radio: JammedRadio, steps: Size) -> Bool {
-  var link = Link()
-  with Radio = edit radio {
-    for _ in 0..steps {
-      if link.step("frame") == :carried { return true }
-    }
-  }
-
-  false
 }
 
 test "wherever the wearer stands, a jammed link gets to a reflection within those limits" (
@@ -109,8 +93,8 @@ test "wherever the wearer stands, a jammed link gets to a reflection within thos
   var rng = random.new(seed)
   for _ in 0..40 {
     pose = pose_in(room, edit rng)
-    var radio = JammedRadio(room, pose, seed)
-    if carries_a_frame(edit radio, 2000) { continue }
+    if jammed_link(room, pose, seed, 2000, until: :carried).log.count(:carried) > 0 { continue }
+    radio = JammedRadio(room, pose, seed)
     expect findable(peaks_of(RoomRadio(room, pose, seed))).all(peak => radio.is_jammed(peak.pair))
   }
 }

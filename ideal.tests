@@ -1,5 +1,6 @@
 // A radio for tests, whose beams hear the strongest path that they cover and nothing else.
 import ./beamlink { Link, Outcome, Pair, Path, Radio, Strength }
+import ./steps { run_steps }
 
 pub data IdealRadio {
   paths: List<Path>,
@@ -47,12 +48,7 @@ pub fn run(
   slots: Size,
   frame: Str = "frame",
 ) -> List<Outcome> {
-  var outcomes = List<Outcome>()
-  with Radio = edit radio {
-    for _ in 0..slots { outcomes.push(link.step(frame)) }
-  }
-
-  outcomes
+  with Radio = edit radio { run_steps(edit link, slots, frame) }
 }
 
 pub fn times(count: Size, outcome: Outcome) -> List<Outcome> { List.filled(count, outcome) }

@@ -1,6 +1,7 @@
 // A radio for tests, with the direct path jammed.
-import ./beamlink { Link, Pair, Radio, Strength }
+import ./beamlink { Link, Outcome, Pair, Radio, Strength }
 import ./simulation { Pose, Room, RoomRadio }
+import ./steps { run_steps }
 
 // A simulated room, in which interference takes every frame on a pair that's aimed along the direct
 // path. Several neighboring pairs then fail, and noise decides which of them a search finds.
@@ -28,12 +29,9 @@ pub JammedRadio is Radio {
   }
 }
 
-// Returns a new link that has run for this many steps, while the wearer stood still.
-pub fn jammed_link(room: Room, pose: Pose, seed: Int, steps: Size) -> Link {
+// Returns a new link that has run as `run_steps` does, while the wearer stood still.
+pub fn jammed_link(room: Room, pose: Pose, seed: Int, count: Size, until: Outcome? = none) -> Link {
   var link = Link()
-  with Radio = JammedRadio(room, pose, seed) {
-    for _ in 0..steps { _ = link.step("frame") }
-  }
-
+  with Radio = JammedRadio(room, pose, seed) { _ = run_steps(edit link, count, until: until) }
   link
 }

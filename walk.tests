@@ -1,5 +1,6 @@
 import ./beamlink { Link, Radio }
 import ./simulation { RoomRadio }
+import ./steps { run_steps }
 import ./test/support/walking { Wearer, count_probes }
 
 test "a walker stays in the room, at a human pace, and raises an arm at times" {
@@ -32,9 +33,7 @@ test "the link follows a head that turns at 600 degrees a second, without losing
   for millisecond in 0..600 {
     pose.heading += if millisecond < 300 { 0.6 } else { -0.6 }
     radio.move_to(pose)
-    with Radio = edit radio {
-      for _ in 0..10 { _ = link.step("frame") }
-    }
+    with Radio = edit radio { _ = run_steps(edit link, 10) }
   }
 
   expect (link.log.count(:search), link.log.count(:lost)) == (28, 0)
