@@ -1,6 +1,6 @@
 // Checks the link's rules from the radio's side, with a radio whose answers make no physical sense.
 import random
-import ./beamlink { Link, Options, Outcome, Pair, Path, Radio, Strength }
+import ./beamlink { Link, Options, Outcome, Pair, Path, Radio, SlotLog, Strength }
 import ./beams
 import ./records
 import ./trials { Span, Tolerance }
@@ -156,42 +156,75 @@ test "the log has exactly the slots in which no frame was acknowledged" (
   }
 }
 
-// What a caller may do between two slots, or in one.
-type Habit = send | idle | skip(u16) | take_log
+const periods = [2, 3, 4, 5, 7, 20, Int.max_value()]
+
+type PeriodChoice = Int where 0 <= it < 7
+type FrameCount = Int where 1 <= it <= 7
+
+// What a caller may do with a link.
+type Move = send(FrameCount) | idle(FrameCount) | set(PeriodChoice) | skip(u16) | take_log
+
+data Step { was_up: Bool, call: Call, outcome: Outcome }
+
+// A link on an erratic radio, and the logs that have been taken from it.
+type Caller { link: Link, radio: ErraticRadio, logs: List<SlotLog> = [] }
+
+fn Caller.new(options: Options, seed: Int) -> Caller {
+  Caller { link: Link(options), radio: ErraticRadio { rng: random.new(seed) } }
+}
+
+// Returns the steps that the move took, if any.
+fn Caller.make(edit self, move: Move) -> List<Step> {
+  match move {
+    :send(count) => return List.filled_by(count, _ => @step("frame"))
+    :idle(count) => return List.filled_by(count, _ => @step(""))
+    :set(choice) => @link.set_probe_period(periods[choice])
+    :skip(count) => @link.skip(count)
+    :take_log => @logs.push(@link.take_log())
+  }
+
+  []
+}
+
+fn Caller.step(edit self, frame: Str) -> Step {
+  (was_up, at) = (@link.is_up(), @radio.calls.size)
+  outcome = with Radio = edit @radio { @link.step(frame) }
+  expect @radio.calls.size == at + 1
+  Step { was_up, call: @radio.calls[at], outcome }
+}
 
 test "pauses, new logs and empty frames never change what the link does with its beams" (
   seed: Int,
   period: SmallPeriod,
   limit: SmallLimit,
-  habits: List<Habit>,
+  moves: List<Move>,
 ) {
   options = Options { probe_period: period, miss_limit: limit }
-  (steady, slots) = watch(options, seed)
+  var caller = Caller(options, seed), steady = Caller(options, seed)
+  var outcomes = List<Outcome>(), skipped = 0
+  while outcomes.size < 3000 {
+    for move in moves + [:send(1)] {
+      steady_steps = match move {
+        :send(_) | :set(_) => steady.make(move)
+        :idle(count) => steady.make(:send(count))
+        :skip(_) | :take_log => []
+      }
 
-  var link = Link(options), radio = ErraticRadio { rng: random.new(seed) }
-  var logs = List<beamlink.SlotLog>(), outcomes = List<Outcome>(), skipped = 0
-  for at, slot in slots {
-    habit = habits.get(at % (habits.size + 1)) else :send
-    if habit is :skip(count) {
-      link.skip(count)
-      skipped += count
+      if move is :skip(count) { skipped += count }
+      for at, step in caller.make(move) {
+        usual = steady_steps[at]
+        is_idle = move is :idle(_) and usual.outcome == :carried
+        expect step == if is_idle { Step { ..usual, outcome: :idle } } else { usual }
+        expect caller.link.log.outcome_at(outcomes.size + skipped) == step.outcome
+        outcomes.push(step.outcome)
+      }
     }
-
-    if habit == :take_log { logs.push(link.take_log()) }
-    outcome = with Radio = edit radio {
-      link.step(if habit == :idle { "" } else { "frame" })
-    }
-
-    expect radio.calls[at] == slot.call
-    expect outcome == if habit == :idle and slot.outcome == :carried { :idle } else { slot.outcome }
-    expect link.log.outcome_at(at + skipped) == outcome
-    outcomes.push(outcome)
   }
 
-  expect link.path == steady.path and link.fallbacks() == steady.fallbacks()
+  expect caller.link.path == steady.link.path and caller.link.fallbacks() == steady.link.fallbacks()
 
   // Between them, the logs have each slot once.
-  logs.push(link.take_log())
+  logs = caller.logs + [caller.link.take_log()]
   for at, log in logs {
     expect log.start == if at == 0 { 0 } else { logs[at - 1].end }
   }
@@ -202,61 +235,40 @@ test "pauses, new logs and empty frames never change what the link does with its
   }
 }
 
-const periods = [2, 3, 4, 5, 7, 20, Int.max_value()]
-
-type PeriodChoice = Int where 0 <= it < 7
-
-// What a caller who changes the budget may do.
-type Move = steps(SmallPeriod) | set(PeriodChoice) | skip(u8) | take_log
-
 test "however the period changes, a probe comes just when the one that's set allows it" (
   seed: Int,
   limit: SmallLimit,
   moves: List<Move>,
 ) {
-  var link = Link(Options { miss_limit: limit }), radio = ErraticRadio { rng: random.new(seed) }
+  var caller = Caller(Options { miss_limit: limit }, seed)
   var period = 20, sent = 19  // A new link has a probe due.
   for _ in 0..30 {
     for move in moves {
-      match move {
-        :set(choice) => {
-          before = (link.path, copy link.fallbacks(), link.misses)
-          period = periods[choice]
-          link.set_probe_period(period)
-          expect (link.path, copy link.fallbacks(), link.misses) == before
-        }
-        :steps(count) => for _ in 0..count {
-          is_due = not link.is_up() or sent >= period - 1
-          _ = with Radio = edit radio { link.step("frame") }
-          expect (radio.calls.last() is some(:probe(_))) == is_due
-          sent = if is_due { 0 } else { sent + 1 }
-        }
-        :skip(count) => link.skip(count)
-        :take_log => _ = link.take_log()
+      before = (caller.link.path, copy caller.link.fallbacks(), caller.link.misses)
+      for step in caller.make(move) {
+        is_due = not step.was_up or sent >= period - 1
+        expect (step.call is :probe(_)) == is_due
+        sent = if is_due { 0 } else { sent + 1 }
       }
 
-      expect link.sends_due == max(period - 1 - sent, 0)
+      if move is :set(choice) {
+        period = periods[choice]
+        expect (caller.link.path, copy caller.link.fallbacks(), caller.link.misses) == before
+      }
+
+      expect caller.link.sends_due == max(period - 1 - sent, 0)
     }
   }
 }
 
 // Makes these moves 30 times over, and returns the logs that were taken.
-fn logs_of(seed: Int, moves: [Move]) -> List<beamlink.SlotLog> {
-  var link = Link(), radio = ErraticRadio { rng: random.new(seed) }, logs = List<beamlink.SlotLog>()
+fn logs_of(seed: Int, moves: [Move]) -> List<SlotLog> {
+  var caller = Caller(Options {}, seed)
   for _ in 0..30 {
-    for move in moves {
-      match move {
-        :set(choice) => link.set_probe_period(periods[choice])
-        :steps(count) => with Radio = edit radio {
-          for _ in 0..count { _ = link.step("frame") }
-        }
-        :skip(count) => link.skip(count)
-        :take_log => logs.push(link.take_log())
-      }
-    }
+    for move in moves { _ = caller.make(move) }
   }
 
-  logs + [link.take_log()]
+  caller.logs + [caller.link.take_log()]
 }
 
 test "however the period changes, saved logs read back as the one that was never taken" (
