@@ -304,7 +304,7 @@ pub fn Link.step(edit self, frame: [u8]) -> Outcome uses Radio {
   }
 
   // 6. The previous path: a working path that the link swaps away from is remembered, however close
-  // the new one is, until a frame gets through or the link has tried it again.
+  //    the new one is, until a frame gets through or the link has tried it again.
 
   claim if old @is_acknowledged and old @path is some(from) and @path is some(to) {
     to.pair == from.pair or @in_reserve.previous == from
@@ -344,8 +344,7 @@ pub fn Link.step(edit self, frame: [u8]) -> Outcome uses Radio {
     == (not old @is_up() and (old self).fallbacks().is_empty() and old @in_reserve.previous is none)
 
   // 8. Failed pairs: one has failed just when the link goes down with no frame acknowledged since
-  //    it
-  // moved there.
+  //    it moved there.
 
   claim @is_acknowledged
     == (Radio.send returned some(_)

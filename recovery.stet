@@ -28,6 +28,11 @@ fn Link.recover(edit self) -> Outcome {
   }
 
   claim if (old self).trusts_fallbacks() { @trusts_fallbacks() }
+  claim if old @in_reserve.previous is some(previous) {
+    result == :fallback
+      and @in_reserve.previous
+        == if Radio.probe(previous.pair) called { none } else { some(previous) }
+  }
 
   if @in_reserve.take_next() is some(reserve) {
     if @probe(reserve.pair) is some(strength) { @connect(Path { pair: reserve.pair, strength }) }

@@ -101,6 +101,7 @@ fn Link.track(edit self, current: Path, nudge: Nudge) {
 
 fn Link.refresh(edit self, current: Path) {
   proved require @path == current
+  claim if (old self).has_fallbacks_apart() { @has_fallbacks_apart() }
   claim @in_reserve.previous == (old self).previous_after_upkeep(@path?.pair)
   claim if (old self).trusts_fallbacks() { @trusts_fallbacks() }
   claim @is_acknowledged == (old @is_acknowledged and @is_on(current.pair))
@@ -120,6 +121,7 @@ fn Link.refresh(edit self, current: Path) {
 
 fn Link.survey(edit self, current: Path) {
   proved require @path == current
+  claim if (old self).has_fallbacks_apart() { @has_fallbacks_apart() }
   claim @in_reserve.previous == (old self).previous_after_upkeep(@path?.pair)
   claim if (old self).trusts_fallbacks() { @trusts_fallbacks() }
   claim @is_acknowledged == (old @is_acknowledged and @is_on(current.pair))
@@ -145,6 +147,7 @@ fn Link.measure(edit self, current: Path, pair: Pair) {
   proved require not pair.is_neighbor_of(current.pair)
 
   claim @path is some(path) and (path == current or path.pair == pair)
+  claim @in_reserve.previous == (old self).previous_after_upkeep(@path?.pair)
   claim if (old self).trusts_fallbacks() { @trusts_fallbacks() }
   claim @is_acknowledged == (old @is_acknowledged and @is_on(current.pair))
   claim every fallback in (old self).fallbacks() {
