@@ -1,8 +1,25 @@
 # beamlink
 
-A directional radio link for a wireless headset. It searches pairs of beams from wide to narrow, follows them as the wearer walks and turns, and swaps to a remembered wall reflection when a head or an arm gets in the way. It carries your frames between probes, and logs every slot that carried no data, so that you can exclude spoiled trials.
+This package runs the radio link between a base station and a wireless headset, whose narrow beams can be blocked by a turned head or a raised arm. It finds the beams, follows them as the wearer moves, and swaps to a wall reflection when they're blocked. It carries your data meanwhile, and logs every interruption, so that a study can exclude the trials that were spoiled.
 
-Add it to a program with `stet add PATH/TO/beamlink lab/beamlink`. This runs one trial in a simulated room:
+## How the link works
+Time is divided into **slots**, and you call `link.step` once in each. A step either sends one frame of your data, or makes a **probe**, which measures a signal.
+
+A **pair** is a beam at the base and a beam at the headset. Each end has 4 wide beams, which divide into 32 narrow ones. A **path** is a narrow pair on which a signal gets through, directly or off a wall, together with its strength. A **search** finds paths by probing all the wide pairs and narrowing down each one that it hears, which makes one round.
+
+The link is **up** while it has a path in use. It then makes a routine probe in one slot out of 20, to follow that path and to find **fallbacks**, which are up to four other paths that it remembers. Three lost frames in a row are a blockage, and take it **down**. It then probes in every slot until it's up again, trying its fallbacks before it searches. You can change the 20 and the three with the [options](#options) `probe_period` and `miss_limit`.
+
+## Running a session
+Make a program, remove its sample code, and add this package:
+
+```sh
+stet new study tool
+cd study
+rm src/main.tests src/rules.stet test/run.sh
+stet add PATH/TO/beamlink lab/beamlink
+```
+
+To run either example, put it in src/main.stet in place of what's there, and type `stet run`. This one runs a trial in a simulated room:
 
 ```stet
 import lab/beamlink { Link, Radio }
@@ -32,10 +49,20 @@ fn main() {
 }
 ```
 
-demo/main.stet runs twelve trials, and shows where the airtime went. Build it with `stet build demo/main.stet -o tmp/demo`, and run `tmp/demo`. For real hardware, provide the `Radio` port's two operations, `probe` and `send`. Your radio has to hear probes about 24 dB below `usable`, since a path is found only if its wide beams can be heard.
+An **interruption** is a run of slots in which nothing got through, other than a routine probe by itself. Your **tolerance** gives the `longest` one and the `total` that a trial can bear, in slots. There's no default, since that depends on the study.
 
-## Saving a session, and its exclusion table
-Append a piece to the session's record after each trial. Days later, read the record and get the table at any tolerance, with no link or radio. This does both:
+For real hardware, provide the `Radio` port's two operations, `probe` and `send`. To see twelve trials, and where their airtime went, type `stet run demo/main.stet` in this package's folder.
+
+## Getting the exclusion table
+After each trial, save its log as a **piece**, and append that to the session's **record**. Days later, you can read the record and get the table at any tolerance, with no link or radio.
+
+The next example does both, with the file P07.record. Stet refuses to run it until you allow that, so add the `may edit` line to the limits in your program's package.stet:
+
+```text
+limits src/main.stet
+  may read args
+  may edit P07.record
+```
 
 ```stet
 import io
@@ -95,7 +122,7 @@ fn main() {
 }
 ```
 
-It prints:
+It prints this table. To run it again, first remove P07.record.
 
 ```csv
 session,trial,start_ms,length_ms,interruptions,longest_ms,total_ms,skipped_ms,verdict
@@ -103,19 +130,132 @@ P07,warm-up,0.000,5000.000,4,2.800,3.600,0.000,exclude
 P07,maze 1,5000.000,5000.000,5,0.500,1.500,0.000,keep
 ```
 
-Times are exact, and `start_ms` counts from slot 0. `skipped_ms` is the time that your own program skipped, which is also part of `total_ms`. If the log doesn't cover all of a trial, its verdict is `unknown` and the four columns before that are empty. A name is quoted just when it has a comma, a double quote, a carriage return or a line feed.
+Times are exact, and `start_ms` counts from slot 0. `skipped_ms` is the time that your own program skipped, which is also part of `total_ms`. If the log doesn't cover all of a trial, its verdict is `unknown` and the four columns before that are empty.
 
-Reading stops at the first piece that's cut short or damaged (`unreadable`), or that has another session name or slot length, or whose log doesn't start where the last one ended (`does_not_follow`). You get all the pieces before it, and nothing after.
-
-**If an append fails,** cut the file back to the size that it had before that append, and then append the same piece again, as `append` does above. Never cut it any further. In particular, don't cut it to `reading.used`, since there may be good pieces after a damaged one.
+**If an append fails,** cut the file back to the size that it had before that append, and append the same piece again, as the example does. Never cut it any further. In particular, don't cut it to `reading.used`, since there may be good pieces after a damaged one.
 
 **If you don't know that size,** as after a crash or a restart, leave the file alone and start a new record in another file. Do the same if you give up on a piece, since no later piece would follow on.
 
-A changed byte is always noticed. There are two limits:
-- **A record that's cut exactly between pieces looks whole.** The trials in the lost pieces are absent, and any that reach into them are `unknown`.
-- **A careful forgery needn't be noticed.** Anyone can work out the checksum. But no bytes can crash or hang the reading or the table.
+## Limits
+### Paths that lose frames
+**The link stays on a path that loses most of its frames, if it never loses `miss_limit` in a row.** It does so even if it has a perfect fallback. The lost frames are all logged, and count against your trials.
 
-A simulated hour's walk, in 720 pieces, takes 170 KB, and about a millisecond to read and make the table. An idle hour takes 47 MB and 0.2 s. Overlapping trials cost no more than others.
+It does get off a pair that answers probes and carries nothing. A pair has **failed** if the link comes up on it or swaps to it, and then goes down with no frame acknowledged there. A link that's up then waits `retry_after` steps (10,000 by default) before swapping to it again. The pair is also a **suspect** until it carries a frame, or until its wait is over and another pair has carried one.
+
+A link that's down passes over suspects until its search has ended a round, and then tries them in turn. So a path that appears after that round has ended may have to wait behind a suspect.
+
+The link remembers only the latest 16 failed pairs, and a wearer who moves may meet the same bad path on another pair. Right under the base, one jammed path is usable on so many pairs that retrying them can spoil a trial.
+
+### Paths that stay hidden
+A path is found only if its wide pair can be heard, so your radio has to hear probes about 24 dB below the weakest usable signal. With the default options, a standing wearer's reflections are then found within 100,000 steps, and nearly always within 50,000. But a path can stay hidden until the wearer moves if:
+- it shares its wide pair with another path, even one that has failed or is too weak to use;
+- it's within three narrow beams of another path, at both ends; or
+- it's too faint beside what the strongest path leaks into every beam. In the simulation, that begins at about 17 dB below the strongest path, and hides about one in six at 25 dB below.
+
+A path isn't kept as a fallback if it reaches the headset within two beams of the one in use, or of a stronger fallback, since one arm would block both.
+
+### Damage that goes unnoticed
+A record that's cut exactly between pieces looks whole. The trials in the lost pieces are absent, and any that reach into them are `unknown`. A careful forgery needn't be noticed either, since anyone can work out the checksum.
+
+## What's proved
+These hold for any [options](#options) and whatever the radio answers, provided that it returns and doesn't call the Radio port itself.
+
+**Airtime and frames**
+- While the link is up, a step is a probe just when at least `probe_period - 1` frames have been sent since the last probe. So any n steps have at most n / `probe_period` routine probes, rounded up. If you change the period during those steps, divide by the shortest. There's no limit while the link is down.
+- Only `miss_limit` lost frames in a row take the link down. `skip` and `take_log` change only the log, and `set_probe_period` changes only the period and the wait for the next probe.
+- Each step calls the radio once. It's reported as carried just when your frame was sent, wasn't empty, and was acknowledged. Frames go out on the path in use, and every acknowledgment updates its strength.
+
+**Paths and fallbacks**
+- The link comes up only on a path that reaches `usable`. While it's up, it swaps only to one that it has measured in that very slot as stronger by more than `switch_margin`. A neighboring pair that's tracked and measures that much is always taken, unless it's a suspect or in its wait.
+- After a blockage, the fallbacks are probed one by one, strongest first by their remembered strength, until one is usable. No search begins while one remains.
+- If the link has swapped away from a working path, and no frame has been acknowledged since, that **previous path** takes its turn among them, unless the link has already tried it again.
+- Each fallback was usable when it was measured, and none arrives within two beams of another, or of the path in use.
+- Sending a frame, or losing one, forgets no fallback. A routine probe that leaves the path alone gives up on one at most, apart from any that give way to one that's at least as strong. Following a turn of the head loses none without a reason, such as turning onto a suspect.
+
+**Failed pairs**
+- A pair is remembered as failed just when it has failed, and is forgotten only when 16 others have failed since.
+- A link that's up never swaps to a remembered pair during its wait. Once a frame has got through on the pair in use, a failure whose wait is over doesn't rule out a swap.
+- A pair is a suspect when it fails. A suspect is never a fallback, and the link comes up on one only if a search has ended a round since a frame last got through.
+
+**The log and trials**
+- The log gives every step the outcome that it returned, and every skipped slot `skipped`. Later slots never change earlier ones, and `count` agrees with the slots.
+- A trial's interruptions are exactly its runs of lost, fallback, search and skipped slots, together with the routine probes among and beside them.
+- A trial is spoiled just when one of those is longer than `longest`, or they add up to more than `total`. It gets no verdict if the log doesn't cover it.
+- Two logs join just when the second starts where the first ends, and every slot keeps its outcome.
+
+**Records and the table**
+- Saving is refused just for a bad slot length or a bad trial. Any other piece reads back as it was saved.
+- A piece that's cut short, or has one byte changed, is unreadable. Wider damage is left to the checksum, which misses about one case in four billion.
+- Reading gives the pieces before the first that's cut short, has a bad header or checksum, or doesn't follow on, and nothing more.
+- The verdict that's worked out for a trial is `unknown` just when the log doesn't cover it, and otherwise is the one that `is_spoiled` gives. Its counts agree with its interruptions and its skipped slots.
+- Losing pieces never changes those counts or the verdict of a trial that's still covered.
+
+`step`, the two calls in `trials`, reading and the table always end, even on forged bytes. Their indexes and arithmetic are proved safe, as are those of the rest of the link and the log, apart from counters such as the slot number, which would panic at 2^63.
+
+## What's only tested
+- The search finds a pair that's close to the best of all 1,024, returns only pairs that it measured, and ends each round within 464 probes.
+- A standing wearer's paths of 12 dB or more are found, apart from those that can stay hidden, at random poses in four rooms. With the direct path jammed, the link gets to one of them.
+- Tracking keeps up with a turning head, and turns the fallbacks onto the right beams. Reflections are found and followed. The proofs cover the decision to keep a path, but not which pairs get probed, or that every path which is measured gets that far.
+- A pair stays a suspect for as long as described, and suspects are tried in turn. The link gets to one that heals among up to 16, and goes back to a stronger one after its wait.
+- At most 620 of 1,200 five-second trials are spoiled on 50 simulated walks, at the examples' tolerance.
+- On four walks in each of five rooms, the link is never down for more than 21 ms while some pair is clearly usable. A rare walk can take longer.
+- All probing together stays near 5% in the three of those rooms that reflect well. A long corridor or a padded room often has no path at all, and in the corridor, probes took about a fifth of the airtime.
+- An idle link treats its beams just as a busy one does, and a healthy, busy link's log stays small. A joined log has the same entries as one that was never taken.
+- The table has a row for each trial, in order, which is judged at your tolerance and written out as described.
+- A forged piece is refused for the faults listed under [Reading a record](#reading-a-record). Records are small, and reading and the table are quick, even with 200,000 overlapping trials.
+- On a simulated disk that fails, the example's `append` removes no byte that was in the record, and adds just the whole piece if it succeeds.
+- The simulation's indexes and arithmetic are checked at run time. It's flat, with one bounce off each wall, and hasn't been compared with a real room.
+
+## Reference
+NOTES.md has the rules that must always hold, and some finer points.
+
+### Calls
+| Call | What it does |
+|-|-|
+| `Link(options)` | Makes a link, which is down at first. |
+| `link.step(frame)` | Runs one slot, which sends the frame or probes. Returns the slot's outcome. With nothing to send, pass an empty frame. |
+| `link.skip(count)` | Logs slots that you missed, so that slot numbers keep time with your clock. |
+| `link.set_probe_period(period)` | Changes `link.options.probe_period`. It takes no slot, and doesn't use the radio. |
+| `link.path`, `link.fallbacks()` | Give the path in use, if any, and the fallbacks, which needn't include the previous path. |
+| `link.misses`, `link.sends_due` | Count the frames that have been lost in a row, and those still to be sent before the next probe. |
+| `link.log` | Has `outcome_at(slot)`, `count(outcome)`, and the raw `gaps`. |
+| `link.take_log()` | Hands over the log and starts a new one. Call it between trials, since the log is the only part of a link that grows. |
+| `log.join(later)` | Adds a log that starts where this one ends, as if this one had never been taken. It fails for any other, and changes nothing. |
+| `trials.interruptions(log, trial)` | Lists a trial's interruptions. |
+| `trials.is_spoiled(log, trial, tolerance)` | Says whether they were too long. Both calls fail if the log doesn't cover the trial. |
+| `records.save(session, slot_micros, log, trials)` | Returns a piece's bytes. The log may be empty, and the trials may overlap or reach into other pieces. It fails unless a slot is 1 to 1,000,000 microseconds, or if a trial starts below slot 0 or ends before it starts. |
+| `records.read(record)` | Returns the bytes `used`, the `ending`, and the `session`, which is none if no piece was read. A session has its `name`, `slot_micros`, joined `log` and `trials`. |
+| `exclusions.csv(reading, tolerance)` | Returns the table, with a row for each trial in the order saved. A name is quoted just when it has a comma, a double quote, a carriage return or a line feed. |
+
+A slot's outcome is `carried` or `lost` for a frame, `idle` for an empty one that was acknowledged, `upkeep` for a routine probe, or `skipped`. While the link is down, it's `fallback` for a probe of a fallback or the previous path, and otherwise `search`.
+
+### Options
+| Option | Default | Meaning |
+|-|-|-|
+| `probe_period` | 20 | While the link is up, one slot in this many is a probe. It's at least 2. |
+| `usable` | 8 dB | This is the weakest path that the link accepts. |
+| `miss_limit` | 3 | This many lost frames in a row are a blockage. |
+| `switch_margin` | 1 dB | The link swaps to a path that's stronger by more than this, without waiting for a blockage. |
+| `retry_after` | 10,000 | A failed pair waits this many steps, which may be 0. Skipped slots don't count. |
+
+### Changing the probe budget
+You can change the period at any time, such as to save airtime while a scene loads. While the link is up, the next probe comes as soon as `period - 1` frames have been sent since the last one. Lost and empty frames count, and skipped slots don't. So if the last probe was in slot 87, a period of 10 that's set at slot 90 probes in slot 97, and one that's set at slot 100 probes at once. A link that's down goes on probing in every slot.
+
+### Costs
+In a simulated hour of walking (bench/main.stet), probes took 5.04% of the airtime. The link's own work takes about 5 ns a slot. A blockage costs 4 slots if the first fallback works, and about 31 if it takes a search, as about four in ten do. Retrying a pair that's still bad costs three frames, and a probe to get back.
+
+Such an hour logs about 7,000 entries, and its record takes 170 KB. An idle hour logs 3.6 million, and takes 47 MB.
+
+### Reading a record
+Reading gives you the pieces before the first that it can't use. That piece `does_not_follow` if it has another session name or slot length, or its log doesn't start where the last one ended. It's `unreadable` if it's cut short, or its header or checksum is wrong. A piece with a good checksum is still `unreadable` if:
+- its contents can't be decoded as the fields below;
+- its slot length isn't 1 to 1,000,000, or its `upkeep_period` is below 2;
+- its log or a trial starts below slot 0, or ends before it starts;
+- a trial has another session's name;
+- a gap reaches outside the log, or doesn't begin after the one before it has ended; or
+- a gap is marked `carried`, has the wrong stride for its outcome, or doesn't get from `first` to `last` in whole strides forward.
+
+Anything else is read, even if saving would never write it, such as two gaps that could have been one.
 
 ### The format
 A record is pieces laid end to end, with nothing before or between them. The numbers in a piece's header are little-endian.
@@ -137,137 +277,3 @@ The contents are these fields, in Stet's own binary format, which `stet doc BYTE
 | `log` | `start` and `end`, for the slots from one up to the other; `upkeep_period`, which was the link's `probe_period` when the log began; and `gaps` |
 | `log.gaps` | A list in order of slot, with no overlaps. Each has `first`, `last`, `stride` and `outcome`, and gives that outcome to the slots `first`, `first + stride` and so on through `last`. The stride is above 1 for `upkeep`, and 1 for the rest. A slot that's in no gap was `carried`. |
 | `trials` | A list, each with `session`, `name`, `start` and `end`. The session's name is repeated, so that a small forged record can't ask for a huge table. |
-
-## Changing the probe budget
-Call `link.set_probe_period(period)` at any time, with a period of 2 or more. This saves airtime while a scene loads, and probes more during the trial:
-
-```stet
-import lab/beamlink { Link, Radio }
-import lab/beamlink/simulation { Room, RoomRadio }
-import lab/beamlink/walk { Walk }
-
-fn main() {
-  var walker = Walk(Room {}, 1), radio = RoomRadio(Room {}, walker.pose, 1), link = Link()
-  for is_walking in [false, true] {
-    link.set_probe_period(if is_walking { 10 } else { 50 })
-    for _ in 0..1000 {
-      if is_walking { radio.move_to(walker.advance()) }
-      with Radio = edit radio {
-        for _ in 0..10 { _ = link.step("frame") }
-      }
-    }
-
-    probes = link.take_log().count(:upkeep)
-    Console.print("one slot in {link.options.probe_period}: {probes} routine probes")
-  }
-}
-```
-
-While the link is up, the next probe comes as soon as `period - 1` frames have been sent since the last one. Lost and empty frames count, and skipped slots don't. Say that the period is 20, and the last probe was in slot 87:
-
-| You set | At slot | The next probes are in slots | Why |
-|-|-|-|-|
-| 10 | 100 | 100, 110 | A shorter period starts at once. |
-| 10 | 90 | 97, 107 | Any sooner would put two probes in 10 slots, which is over even the new budget. |
-| 50 | 100 | 137, 187 | A longer period counts from the last probe. |
-| 20 | 100 | 107, 127 | The same period changes nothing. |
-
-A link that's down goes on probing in every slot, and the new period applies from when it comes up. The link keeps its path and all that it remembers. Its log runs on, and joins and saves like any other.
-
-## Calls
-| Call | What it does |
-|-|-|
-| `Link(options)` | Makes a link. `Options` sets the budget (one probe in 20 slots), the weakest usable signal (8 dB), how many lost frames in a row mean a blockage (3), the margin for changing beams (1 dB), and `retry_after`, the wait before swapping to a pair that has failed (10,000 steps, or 0 for none). |
-| `link.step(frame)` | Runs one slot, which sends the frame or probes. Returns the slot's outcome. With nothing to send, pass an empty frame. |
-| `link.skip(count)` | Logs slots that you missed, so that slot numbers keep time with your clock. |
-| `link.set_probe_period(period)` | Changes the budget, which `link.options` then shows. It takes no slot, and doesn't use the radio. |
-| `link.path`, `link.fallbacks()` | The beams in use, and those in reserve. |
-| `link.log` | Has `outcome_at(slot)`, `count(outcome)`, and the raw `gaps`. |
-| `link.take_log()` | Hands over the log and starts a new one. Call it between trials, since the log is the only part of a link that grows. |
-| `log.join(later)` | Adds a log that starts where this one ends, as if this one had never been taken. It fails for any other, and changes nothing. |
-| `trials.interruptions(log, trial)` | Lists the runs of slots in which nothing got through. A routine probe by itself isn't one. |
-| `trials.is_spoiled(log, trial, tolerance)` | Says whether they were too long. Both calls fail if the log doesn't cover the trial. |
-| `records.save(session, slot_micros, log, trials)` | Returns a piece's bytes. The log may be empty, and the trials may overlap or reach into other pieces. It fails unless a slot is 1 to 1,000,000 microseconds, or if a trial starts below slot 0 or ends before it starts. |
-| `records.read(record)` | Returns the bytes `used`, the `ending`, and the `session`, which is none if no piece was read. A session has its `name`, `slot_micros`, joined `log` and `trials`. |
-| `exclusions.csv(reading, tolerance)` | Returns the table, with a row for each trial in the order saved. |
-
-A slot's outcome is `carried`, `idle` (an empty frame), `upkeep` (a probe while the link was up), `lost`, `fallback` or `search` (probes while it was down), or `skipped`.
-
-## How it works
-Each end has 4 wide beams, which halve three times into 32 narrow ones. A search usually finds a narrow pair in 28 probes, out of 1,024 pairs. While the link is up, the budget goes to the neighbors of the pair in use, to measuring up to four fallbacks again, and to a slow search for more. The fallbacks turn with the head.
-
-In a simulated hour of walking (bench/main.stet), probes took 5.04% of the airtime. A blockage costs 4 slots if the first fallback works, and about 31 if it takes a search, as about four in ten do. The link's own work takes about 5 ns a slot, and that hour's log had about 7,000 entries. Idle slots between probes need entries of their own, so a link that's mostly idle logs two entries for each probe.
-
-### Paths that can stay hidden
-A beam also hears a strong path that lies just outside it, and that glare can outshine a reflection. So the search looks more closely beside a pair that has failed and, while the wearer keeps still, beside the paths that it found in its last round. With the default options, a standing wearer's reflections are found within 100,000 steps, and nearly always within 50,000.
-
-No quick search finds every path. One can stay hidden until the wearer moves if:
-- it shares its wide pair with another path, even one that has failed;
-- it's within three narrow beams of another path, at both ends; or
-- it's too faint beside what the strongest path leaks into every beam. In the simulation, whose beams leak at -30 dB, that begins at about 17 dB below the strongest path, and hides about one in six at 25 dB below.
-
-A path that's found still isn't kept as a fallback if it reaches the headset within two beams of the one in use, or of a stronger fallback.
-
-### Pairs that carry no frames
-A pair can answer probes and still carry nothing, as when interference hits only frames. It has *failed* if the link comes up on it or swaps to it, and then goes down with no frame acknowledged there, not even an empty one. Losing a pair after an acknowledgment is an ordinary blockage.
-
-- A link that's up doesn't swap to a pair that failed within the last `retry_after` steps. Skipped slots don't count. After that wait it's like any other pair, so trying one that's still bad costs three frames each time, and a probe to get back.
-- If the link swaps away from a pair on which a frame was acknowledged, and goes down before another is, the pair that it left gets one probe before any search, however close the two are. It takes its turn among the fallbacks by its remembered strength, and the slot is logged as `fallback`, though `link.fallbacks()` needn't list it.
-- A failed pair is a *suspect* until it carries a frame, or until its wait is over and another pair has carried one. A link that's down tries every other usable pair that a full search finds before any suspect. If they all fail, it keeps trying them in turn, at 31 slots each, or up to 47 if it has to look past their glare.
-
-The link remembers only the latest 16 failed pairs. And it's the pair of beams that's remembered, so a wearer who moves may meet the same bad path sooner, on another pair. A good path that shares its wide pair with a failed one may stay hidden. Right under the base, one jammed path is usable on so many pairs that retrying them can add up to a spoiled trial.
-
-## What's proved
-These hold for any options and whatever the radio answers, provided that it returns and doesn't call the Radio port itself.
-
-**Airtime**
-- While the link is up, a step is a probe just when at least `probe_period - 1` frames have been sent since the last probe. So any n steps have at most n / `probe_period` such probes, rounded up. If you change the period during those steps, divide by the shortest. There's no limit while the link is down.
-- Only `miss_limit` lost frames in a row take the link down. `skip` and `take_log` change nothing but the log.
-- `set_probe_period` changes nothing but the period and the wait for the next probe, and doesn't call the radio. So the path, the fallbacks, the failed pairs and their waits, the count of lost frames, any search and the log all stay as they were. The same period changes nothing at all.
-- Each step calls the radio once, and is reported as carried just when your frame was sent, wasn't empty, and was acknowledged. An empty one that was acknowledged is reported as idle.
-
-**Beams**
-- Frames go out on the path in use, which is always a narrow pair. Every acknowledgment updates its strength, even that of an empty frame.
-- The link comes up only on a path that reaches `usable`. While it's up, it moves only to one that it has measured in that very slot as stronger by more than `switch_margin`. A neighbor that's tracked and measures that much is always taken, unless it's a suspect or in its wait. Which pairs get probed, and what a search makes of its readings, is only tested.
-
-**Failed pairs**
-- A pair is remembered as failed just when the link goes down on it with no frame acknowledged since it moved there. It's forgotten only when 16 other pairs have failed since.
-- A link that's up never swaps to a remembered pair that failed within the last `retry_after` steps, and skipped slots don't count. Once a frame has got through on the pair in use, a failure whose wait is over doesn't rule out a swap.
-- A suspect is never a fallback, and the link comes up on one only if a search has ended a round since a frame last got through. Only a remembered pair can be a suspect, and each is one when it fails. How long it stays one, and where a round ends, are only tested.
-
-**Fallbacks**
-- After a blockage, the fallbacks are probed one by one, strongest first by their remembered strength, until one is usable. No search begins while one is left.
-- If the link has swapped away from a working pair, and no frame has been acknowledged since, that pair takes its turn among them, unless the link has already tried it again. No search begins before that, and the link comes up on it if it's usable.
-- Each is a narrow pair whose remembered strength reaches `usable`. None arrives within two directions of another, or of the path in use.
-- Whenever the link moves to a neighbor at the headset, the fallbacks turn with it. What's proved is that the move loses none without a reason, such as turning onto a suspect. That each ends up on the right beams is only tested.
-- Sending a frame, or losing one, forgets no fallback. A routine probe that leaves the path alone gives up on one at most, apart from any that give way to one that's at least as strong.
-
-**The log and trials**
-- The log gives every step the outcome that it returned, and every skipped slot `skipped`. Later slots never change earlier ones, and `count` agrees with the slots.
-- A trial's interruptions are exactly its runs of lost, fallback, search and skipped slots, together with the routine probes among and beside them.
-- A trial is spoiled just when one of those is longer than `longest`, or they add up to more than `total`. So it's never called clean with more than `longest` interrupted slots in a row, or more than `total` in all, and it's always kept if it had none. It gets no verdict if the log doesn't cover it.
-- Two logs join just when the second starts where the first ends, and every slot keeps its outcome.
-
-**Records and the table**
-- Saving is refused just for a bad slot length or a bad trial. Any other piece reads back with its name, slot length, log and trials as they were.
-- A piece that's cut short, or has one byte changed, is unreadable. Wider damage is left to the checksum, which misses about one case in four billion.
-- Reading gives the pieces before the first that's cut short, has a bad header or checksum, or doesn't follow on, and nothing more. Every slot has the outcome that was saved, the trials are in order, and `used` is the size of those pieces.
-- The verdict that's worked out for a trial is `unknown` just when the log doesn't cover it, and otherwise is the one that `is_spoiled` gives. Its counts agree with `trials.interruptions` and with its skipped slots. Making the table from these is only tested: that each row gets its own trial and your tolerance, and that the counts are written out correctly.
-- Losing pieces never changes the interruptions, the skipped slots or the verdict of a trial that's still covered.
-
-`step`, the two trial calls, reading and the table always end. Indexes and arithmetic in the link, the log, the trial calls, records and the table are proved safe, apart from counters such as the slot number, which is checked at run time and would panic at 2^63.
-
-## What's only tested
-- That the search finds a good pair (against trying all 1,024), returns a pair that it really measured, and ends each round within 464 probes.
-- That a standing wearer's paths of 12 dB or more are found, apart from those that can stay hidden, at drawn poses in four rooms. With the direct path jammed, the link gets to one of them.
-- That at most 620 of 1,200 five-second trials are spoiled on 50 simulated walks, at a tolerance of 20 slots at a time and 100 in all.
-- That bad paths are tried in turn, that the link gets to one that works or heals among up to 16, and that it goes back to a stronger one after the wait. With the direct path jammed in the simulated lab, it settles on a reflection.
-- That tracking keeps up with a turning head, and that reflections are found, followed from beam to beam, and worth having. The proofs cover the decision to keep a path, but not that every path which is measured gets that far.
-- That the link is never down for more than 21 ms while some pair is clearly usable, on four simulated walks in each of five rooms. A rare walk can take longer.
-- That all probing together, with the link up or down, stays near 5% in the three of those rooms that reflect well. In a long corridor or a padded room there's often no path at all, and every slot is then a probe. In the corridor, that came to about a fifth of the airtime.
-- That an idle link treats its beams just as a busy one does, and that a healthy, busy link's log stays small, after a change of period too.
-- That the table has a row for each trial, in order, with its columns, times and quoting as described.
-- That a joined log has the very same `gaps` as one that was never taken, and that a forged piece is unreadable if it holds what saving never writes.
-- That the example's `append` removes no byte that was in the record, and adds just the whole piece if it succeeds, on a simulated disk that fails.
-- The size of a record, and that reading and the table are quick, even with 200,000 overlapping trials.
-- The simulation, whose indexes and arithmetic are checked at run time. It's flat, with one bounce off each wall, and hasn't been compared with a real room.

@@ -52,3 +52,14 @@ test "on a walk, the link usually has a fallback, and its fallbacks really work"
   expect covered * 100 >= 30_000 * 60
   expect working * 100 >= remembered * 85
 }
+
+test "a link saves airtime while a scene loads, and probes more during the walk" {
+  var wearer = Wearer(Room {}, 1)
+  wearer.link.set_probe_period(50)
+  with Radio = edit wearer.radio { _ = run_steps(edit wearer.link, 10_000) }
+  expect wearer.link.take_log().count(:upkeep) == 199
+
+  wearer.link.set_probe_period(10)
+  wearer.walk_for(1s)
+  expect wearer.link.take_log().count(:upkeep) == 1000
+}

@@ -1,16 +1,9 @@
 #!/bin/sh
 # Tests the `append` of README.md's second example, on a simulated disk that fails.
-set -eu
-package=$PWD
-work=$(mktemp -d)
-trap 'rm -rf "$work"' EXIT
+. test/support/readme_program.sh
 
-cd "$work"
-cp "$package/package.stet" .
-mkdir src
-awk '$0 == "```" { inside = 0 } inside { print } $0 == "```stet" { inside = ++seen == 2 }' \
-  "$package/README.md" > src/main.stet
-
+allow_record
+block stet 2 > src/main.stet
 cat > src/main.tests <<'END'
 import system { FakeDisk }
 import lab/beamlink/simulation { Point, Pose }
@@ -96,5 +89,4 @@ test "whatever a record holds, and however the disk fails, an append removes non
 }
 END
 
-stet add "$package" lab/beamlink
 stet test --thorough
