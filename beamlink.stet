@@ -430,7 +430,7 @@ fn Link.send(edit self, pair: Pair, frame: [u8]) -> Outcome {
   @sends_since_probe += 1
   @sends_due -= 1
   if Radio.send(pair, frame) is some(strength) {
-    @path = Path { pair, strength }
+    if edit @path is some(path) { path.strength = strength }
     @misses = 0
     if not @is_acknowledged {
       @is_acknowledged = true
