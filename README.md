@@ -5,9 +5,9 @@ This package runs the radio link between a base station and a wireless headset, 
 ## How the link works
 Time is divided into **slots**, and you call `link.step` once in each. A step either sends one frame of your data, or makes a **probe**, which measures a signal.
 
-A **pair** is a beam at the base and a beam at the headset. Each end has 4 wide beams, which divide into 32 narrow ones. A **path** is a narrow pair on which a signal gets through, directly or off a wall, together with its strength. A **search** finds paths by probing all the wide pairs and narrowing down each one that it hears, which makes one round.
+A **pair** is a beam at the base and a beam at the headset. Each end has 4 wide beams, which divide into 32 narrow ones. A **path** is a narrow pair on which a signal gets through, directly or off a wall, together with its strength. In each round of a **search** for paths, the link probes all the wide pairs, and narrows down each one that it hears.
 
-The link is **up** while it has a path in use. It then makes a routine probe in one slot out of 20, to follow that path and to find **fallbacks**, which are up to four other paths that it remembers. Three lost frames in a row are a blockage, and take it **down**. It then probes in every slot until it's up again, trying its fallbacks before it searches. You can change the 20 and the three with the [options](#options) `probe_period` and `miss_limit`.
+The link is **up** while it has a path in use. It then makes a routine probe in one slot out of 20, to follow that path and to find **fallbacks**, which are up to four other paths that it remembers. Three lost frames in a row are a blockage, and take it **down**. It then probes in every slot until it's up again, trying its fallbacks before it searches. The [options](#options) `probe_period` and `miss_limit` set how often it probes and how many lost frames take it down.
 
 ## Running a session
 Make a program, remove its sample code, and add this package:
@@ -152,7 +152,7 @@ A path is found only if its wide pair can be heard, so your radio has to hear pr
 - it's within three narrow beams of another path, at both ends; or
 - it's too faint beside what the strongest path leaks into every beam. In the simulation, that begins at about 17 dB below the strongest path, and hides about one in six at 25 dB below.
 
-A path isn't kept as a fallback if it reaches the headset within two beams of the one in use, or of a stronger fallback, since one arm would block both.
+A path that's found still isn't kept as a fallback if it reaches the headset within two beams of the one in use, or of a stronger fallback, since one arm would block both.
 
 ### Damage that goes unnoticed
 A record that's cut exactly between pieces looks whole. The trials in the lost pieces are absent, and any that reach into them are `unknown`. A careful forgery needn't be noticed either, since anyone can work out the checksum.
@@ -162,7 +162,7 @@ These hold for any [options](#options) and whatever the radio answers, provided 
 
 **Airtime and frames**
 - While the link is up, a step is a probe just when at least `probe_period - 1` frames have been sent since the last probe. So any n steps have at most n / `probe_period` routine probes, rounded up. If you change the period during those steps, divide by the shortest. There's no limit while the link is down.
-- Only `miss_limit` lost frames in a row take the link down. `skip` and `take_log` change only the log, and `set_probe_period` changes only the period and the wait for the next probe.
+- Only `miss_limit` lost frames in a row take the link down. `skip` and `take_log` change only the log, and `set_probe_period` changes only the period and the wait for the next probe. Setting the same period changes nothing.
 - Each step calls the radio once. It's reported as carried just when your frame was sent, wasn't empty, and was acknowledged. Frames go out on the path in use, and every acknowledgment updates its strength.
 
 **Paths and fallbacks**
